@@ -1,0 +1,16 @@
+# Notes
+
+## Open questions about the spec
+- **Can an amendment make a winner easier to declare?** Assumed not. Results must meet both the original plan and the plan as now amended: the larger sample, and the longer duration counted from the later start.
+- **Can a saved plan change before there are any results?** Assumed so, since the spec only makes amendments of later changes. The new plan replaces the old one, and the summary gives the day on which it was saved.
+- **Is the smallest improvement relative, or in percentage points?** Assumed relative: 10% on a rate of 30% means 33%. The form shows both rates.
+- **Which error rates?** The spec gives none. They're fixed at 95% confidence across all comparisons, 80% power for each, and p < 0.001 to fail the traffic split.
+
+## Rules that must always hold
+1. No winner is declared before every page has its planned sample and the planned weeks are over.
+2. No winner is declared when the traffic split fails its check.
+3. My sample size is never rounded down, and my whole weeks are enough to collect it.
+4. Once I've entered results, my original plan never changes. Every change appears beside it as an amendment.
+5. No amendment gets me a winner sooner than the original plan allowed.
+6. A winner is a page that the counts show to be better, allowing for how many alternatives I tried.
+7. Counts and amendments that I've saved are never lost.
