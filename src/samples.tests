@@ -1,0 +1,20 @@
+// Values that several modules' tests share.
+import time { Date }
+import ./plan { Plan }
+
+// Day 1 is the day on which `usual_plan` starts.
+pub fn day(number: Int) -> Date {
+  Date { year: 2027, month: 3, day: 1 }.plus_days(number - 1) else panic("it's in the calendar")
+}
+
+// It needs 4,558 visitors on each of three pages, and two weeks.
+pub fn usual_plan() -> Plan {
+  Plan {
+    name: "Spring screenshots",
+    daily_visitors: 1000,
+    install_rate: 30,
+    improvement: 10,
+    alternatives: 2,
+    start: day(1),
+  }
+}

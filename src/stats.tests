@@ -1,0 +1,13 @@
+test "scores match the published tables" {
+  expect critical_z(1).is_near(1.959963984540, 1e-11)
+  expect critical_z(2).is_near(2.241402727605, 1e-11)
+  expect critical_z(5).is_near(2.575829303549, 1e-11)
+  expect critical_z(50).is_near(3.290526731492, 1e-11)
+  expect power_z().is_near(0.841621233573, 1e-11)
+}
+
+test "each extra comparison raises the bar" {
+  for comparisons in 1..max_alternatives {
+    expect critical_z(comparisons) < critical_z(comparisons + 1)
+  }
+}
