@@ -1,5 +1,6 @@
 // Values that several modules' tests share.
 import time { Date }
+import ./counts { Counts, Tally }
 import ./plan { Plan }
 
 // Day 1 is the day on which `usual_plan` starts.
@@ -16,5 +17,14 @@ pub fn usual_plan() -> Plan {
     improvement: 10,
     alternatives: 2,
     start: day(1),
+  }
+}
+
+// Each page's (visitors, installs) through this day, as entered on the next.
+pub fn counts_through(last_day: Int, pages: [(Int, Int)]) -> Counts {
+  Counts {
+    through: day(last_day),
+    entered: day(last_day + 1),
+    tallies: pages.map(((visitors, installs)) => Tally { visitors, installs }),
   }
 }

@@ -32,3 +32,18 @@ pub fn critical_z(comparisons: Alternatives) -> F64 {
 
 // How many standard errors beyond `critical_z` a real difference must be, to be found often enough.
 pub fn power_z() -> F64 { z_score(miss_rate) }
+
+// Returns the chance that a chi-square variable is at least `statistic`. One and two degrees of
+// freedom have closed forms, and each further two add a term.
+pub fn chi_square_tail(statistic: F64, degrees: Alternatives) -> F64 {
+  if statistic <= 0.0 { return 1.0 }
+  half = statistic / 2.0
+  first = 2 - degrees % 2
+  var tail = if first == 1 { half.sqrt().erfc() } else { (-half).exp() }
+  for reached in first..degrees by 2 {
+    shape = F64(reached) / 2.0
+    tail += (shape * half.ln() - half - (shape + 1.0).ln_gamma()).exp()
+  }
+
+  tail
+}

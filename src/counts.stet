@@ -1,0 +1,48 @@
+// What the pages got, and whether the traffic was shared evenly among them.
+import time { Date }
+import ./plan { max_visitors }
+import ./stats { Alternatives, max_alternatives }
+
+// A split fails if chance would give one so uneven less often than this. It's strict because the
+// check runs again on each set of counts.
+pub const split_threshold = 0.001
+
+pub type Count = Int where 0 <= it <= max_visitors
+
+pub data Tally { visitors: Count, installs: Count }
+  where installs <= visitors, "there are more installs than visitors"
+
+// The current page comes first, so an alternative's number is its position.
+pub type Tallies = List<Tally> where 2 <= it.size <= max_alternatives + 1
+
+// The totals from the start of the experiment.
+pub data Counts { through: Date, entered: Date, tallies: Tallies }
+  where through <= entered, "counts can't cover days after they were entered"
+
+pub fn Counts.alternatives(self) -> Alternatives { @tallies.size - 1 }
+
+pub fn Counts.total_visitors(self) -> Int { @tallies.sum(tally => tally.visitors) }
+
+pub fn Counts.fewest_visitors(self) -> Int {
+  claim @tallies.all(tally => tally.visitors >= result)
+  claim @tallies.any(tally => tally.visitors == result)
+
+  smallest = @tallies.min_by(tally => tally.visitors) else panic("there are at least two pages")
+  smallest.visitors
+}
+
+// The days from `start` that these counts cover, and that were over when they were entered.
+pub fn Counts.full_days(self, start: Date) -> Int {
+  max(0, min(time.days_between(start, @through) + 1, time.days_between(start, @entered)))
+}
+
+// The chance that sharing visitors evenly at random gives a split at least this uneven.
+pub fn Counts.split_p_value(self) -> F64 {
+  total = @total_visitors()
+  if total == 0 { return 1.0 }
+  expected = F64(total) / F64(@tallies.size)
+  squares = @tallies.sum(tally => (F64(tally.visitors) - expected).powi(2))
+  stats.chi_square_tail(squares / expected, @alternatives())
+}
+
+pub fn Counts.has_even_split(self) -> Bool { @split_p_value() >= split_threshold }
