@@ -1,0 +1,77 @@
+import ./plan { Improvement, InstallRate, Plan }
+import ./samples { usual_plan }
+
+fn compare(current: (Int, Int), alternative: (Int, Int), comparisons: Alternatives) -> Difference {
+  between(
+    Tally { installs: current.0, visitors: current.1 },
+    Tally { installs: alternative.0, visitors: alternative.1 },
+    comparisons,
+  ) else panic("both have visitors")
+}
+
+test "intervals match the examples in Newcombe's 1998 paper" {
+  for (alternative, current, low, high) in [
+    ((56, 70), (48, 80), 0.0524, 0.3339),
+    ((9, 10), (3, 10), 0.1705, 0.8090),
+    ((5, 56), (0, 29), -0.0381, 0.1926),
+    ((0, 10), (0, 20), -0.1611, 0.2775),
+    ((10, 10), (0, 20), 0.6791, 1.0),
+  ] {
+    found = compare(current, alternative, 1)
+    expect found.low.is_near(low, 1e-4) and found.high.is_near(high, 1e-4)
+  }
+}
+
+test "an interval holds its estimate, and more comparisons never narrow it" (a: Tally, b: Tally) {
+  expect (between(a, b, 1) is none) == (a.visitors == 0 or b.visitors == 0)
+  (some(narrow), some(wide)) = (between(a, b, 1), between(a, b, 3)) else return
+  float_error = 1e-15
+  expect narrow.low <= narrow.estimate <= narrow.high
+  expect wide.low <= narrow.low + float_error and narrow.high <= wide.high + float_error
+}
+
+// Each number of installs that isn't vanishingly rare, with its binomial probability.
+fn likely_installs(visitors: Int, rate: F64) -> List<(Int, F64)> {
+  var outcomes = List<(Int, F64)>()
+  for installs in 0..=visitors {
+    (yes, no) = (F64(installs), F64(visitors - installs))
+    ways = (yes + no + 1.0).ln_gamma() - (yes + 1.0).ln_gamma() - (no + 1.0).ln_gamma()
+    chance = (ways + yes * rate.ln() + no * (1.0 - rate).ln()).exp()
+    if chance > 1e-6 { outcomes.push((installs, chance)) }
+  }
+
+  outcomes
+}
+
+// The chance that an alternative with this true rate is found better, at the plan's sample.
+fn chance_found_better(plan: Plan, true_rate: F64) -> F64 {
+  sample = plan.sample()
+  outcomes = likely_installs(sample, true_rate)
+  var total = 0.0
+  for (current, current_chance) in likely_installs(sample, F64(plan.install_rate.units) / 1e4) {
+    for (installs, chance) in outcomes {
+      found = compare((current, sample), (installs, sample), plan.alternatives)
+      if found.low > 0.0 { total += current_chance * chance }
+    }
+  }
+
+  total
+}
+
+const tried_plans: List<(InstallRate, Improvement, Alternatives)> = [
+  (30, 25, 1),
+  (30, 25, 3),
+  (2, 50, 2),
+  (5, 300, 1),
+  (90, 8, 5),
+]
+
+// This adds up the outcomes, so it doesn't share the approximation that the sample comes from.
+test "the planned sample gives 80% power, and about 5% false alarms" {
+  for (install_rate, improvement, alternatives) in tried_plans {
+    plan = Plan { ..usual_plan(), install_rate, improvement, alternatives }
+    power = chance_found_better(plan, F64(plan.improved_rate().units) / 1e8)
+    false_alarms = chance_found_better(plan, F64(install_rate.units) / 1e4) * F64(2 * alternatives)
+    expect 0.8 <= power <= 0.86 and false_alarms <= 0.055
+  }
+}
