@@ -1,7 +1,7 @@
 # Notes
 
 ## Open questions about the spec
-- **Can an amendment make a winner easier to declare?** Assumed not. Results must meet both the original plan and the plan as now amended: the larger sample, and the longer duration counted from the later start.
+- **Can an amendment make a winner easier to declare?** Assumed not. Results must meet both the original plan and the plan as now amended: the larger sample, and the longer duration counted from the later start. An alternative that has counts can't be dropped.
 - **Can a saved plan change before there are any results?** Assumed so, since the spec only makes amendments of later changes. The new plan replaces the old one, and the summary gives the day on which it was saved.
 - **Is the smallest improvement relative, or in percentage points?** Assumed relative: 10% on a rate of 30% means 33%. The form shows both rates.
 - **Which error rates?** The spec gives none. They're fixed at 95% confidence across all comparisons, 80% power for each, and p < 0.001 to fail the traffic split.

@@ -1,0 +1,78 @@
+// Everything that's saved: the plan, its amendments and the counts.
+import json { Json }
+import time { Date }
+import ./counts { Counts }
+import ./plan { Plan }
+
+// `plan` is the whole plan, as it stood after the change.
+pub data Amendment { made: Date, reason: Text, plan: Plan }
+
+pub type Experiment {
+  pub readonly original: Plan,
+  pub readonly saved: Date,
+  pub readonly amendments: List<Amendment>,
+  pub readonly history: List<Counts>,
+}
+  claim @amendments.is_empty() or not @history.is_empty(), "there are amendments but no counts"
+  claim @history.all(counts => counts.tallies.size > @original.alternatives),
+    "some counts leave out a page"
+  claim @history.all(
+    counts => counts.alternatives() <= latest(@original, @amendments).alternatives
+  ),
+    "some counts have a page that isn't in the plan"
+
+  // Once there are results, the original plan is fixed.
+  claim every method {
+    if not (old @history).is_empty() { @original == old @original and @saved == old @saved }
+  }
+
+  // Amendments and counts are only ever added to.
+  claim every method {
+    (old @amendments).is_prefix_of(@amendments) and (old @history).is_prefix_of(@history)
+  }
+
+pub Experiment is Json { is_saved = true }
+
+pub fn Experiment.new(plan: Plan, today: Date) -> Experiment {
+  Experiment { original: plan, saved: today, amendments: [], history: [] }
+}
+
+pub fn Experiment.has_results(self) -> Bool { not @history.is_empty() }
+
+fn latest(original: Plan, amendments: [Amendment]) -> read Plan {
+  if amendments.last() is some(amendment) { amendment.plan } else { original }
+}
+
+// The plan with all of its amendments.
+pub fn Experiment.plan(self) -> read Plan { latest(@original, @amendments) }
+
+// Dropping a page that has counts would hide its traffic from the split check, and its comparison
+// from the allowance for several.
+pub data DropsAlternative {}
+
+// Replaces the plan if there are no results yet, and otherwise amends it.
+pub fn Experiment.change_plan(edit self, plan: Plan, reason: Str, today: Date) {
+  claim fails == @history.any(counts => counts.tallies.size > plan.alternatives + 1)
+  claim if fails { self == old self } else { @plan() == plan }
+  claim if succeeds and not @history.is_empty() and plan != (old self).plan() {
+    @amendments == old @amendments + [Amendment { made: today, reason, plan }]
+  }
+
+  if @history.any(counts => counts.alternatives() > plan.alternatives) { fail DropsAlternative {} }
+  if plan == @plan() { return }
+  if @has_results() {
+    @amendments.push(Amendment { made: today, reason, plan })
+  } else {
+    @original = plan
+    @saved = today
+  }
+}
+
+// The counts that were entered last are the ones that stand, so entering them again corrects them.
+pub fn Experiment.record(edit self, counts: Counts) {
+  require counts.tallies.size == @plan().pages()
+
+  claim @history == old @history + [counts]
+
+  @history.push(counts)
+}
