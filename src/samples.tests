@@ -1,6 +1,7 @@
 // Values that several modules' tests share.
 import time { Date }
 import ./counts { Counts, Tally }
+import ./experiment { Experiment }
 import ./plan { Plan }
 
 // Day 1 is the day on which `usual_plan` starts.
@@ -28,3 +29,13 @@ pub fn counts_through(last_day: Int, pages: [(Int, Int)]) -> Counts {
     tallies: pages.map(((visitors, installs)) => Tally { visitors, installs }),
   }
 }
+
+// The usual plan, with one set of counts.
+pub fn experiment_through(last_day: Int, pages: [(Int, Int)]) -> Experiment {
+  var experiment = Experiment.new(usual_plan(), day(0))
+  experiment.record(counts_through(last_day, pages))
+  experiment
+}
+
+// These meet the usual plan's sample, and only the second alternative beats the current page.
+pub const second_wins = [(5000, 1500), (5000, 1520), (5000, 1700)]

@@ -1,0 +1,113 @@
+// Holds an experiment's counts to its plan.
+import time { Date }
+import ./counts { Counts, Tally }
+import ./difference { Difference }
+import ./experiment { Experiment }
+import ./plan { Plan }
+
+// What the counts have to reach: `sample` visitors on every page, and `weeks` from `start`.
+pub data Target { sample: Int, weeks: Int, start: Date }
+
+pub type Obstacle = no_counts | uncounted_page | uneven_split | short_sample | short_duration
+
+pub type Verdict =
+  | withheld(List<Obstacle>)
+  | winners(List<Int>)  // the alternatives' numbers, of which there are several only in a tie
+  | current_page_wins
+  | inconclusive
+
+pub fn Verdict.declares_winner(self) -> Bool { self is :winners(_) | :current_page_wins }
+
+// Whoever amends a plan has seen results, so an amendment can raise the target but can't lower it.
+pub fn target(experiment: Experiment) -> Target {
+  (original, amended) = (experiment.original, experiment.plan())
+  Target {
+    sample: max(original.sample(), amended.sample()),
+    weeks: max(original.weeks(), amended.weeks()),
+    start: if time.days_between(original.start, amended.start) > 0 {
+      amended.start
+    } else {
+      original.start
+    },
+  }
+}
+
+pub fn Target.days(self) -> Int { 7 * @weeks }
+
+pub fn obstacles(experiment: Experiment) -> List<Obstacle> {
+  counts = experiment.history.last() else return [:no_counts]
+  needed = target(experiment)
+  var found = List<Obstacle>()
+  if counts.tallies.size < experiment.plan().pages() { found.push(:uncounted_page) }
+  if not counts.has_even_split() { found.push(:uneven_split) }
+  if counts.fewest_visitors() < needed.sample { found.push(:short_sample) }
+  if counts.full_days(needed.start) < needed.days() { found.push(:short_duration) }
+  found
+}
+
+pub fn against_current(counts: Counts, alternative: Int) -> Difference? {
+  difference.between(counts.tallies[0], counts.tallies[alternative], counts.alternatives())
+}
+
+// The alternatives whose whole interval is above zero.
+pub fn better_than_current(counts: Counts) -> List<Int> {
+  var better = List<Int>()
+  for page in 1..counts.tallies.size {
+    if against_current(counts, page) is some(found) and found.low > 0.0 { better.push(page) }
+  }
+
+  better
+}
+
+fn current_beats_all(counts: Counts) -> Bool {
+  every page in 1..counts.tallies.size {
+    against_current(counts, page) is some(found) and found.high < 0.0
+  }
+}
+
+fn has_higher_rate(a: Tally, b: Tally) -> Bool {
+  i128(a.installs) * b.visitors > i128(b.installs) * a.visitors
+}
+
+fn compare_pages(counts: Counts) -> Verdict {
+  claim result is not :withheld(_)
+
+  better = better_than_current(counts)
+  if better.is_empty() {
+    return if current_beats_all(counts) { :current_page_wins } else { :inconclusive }
+  }
+
+  :winners(better.filter(page => {
+    not better.any(rival => has_higher_rate(counts.tallies[rival], counts.tallies[page]))
+  }))
+}
+
+// Every page of the plan has its sample, and the plan's last day is both counted and over.
+spec fn fulfills(counts: Counts, plan: Plan) -> Bool {
+  last_day = plan.start.day_number() + 7 * plan.weeks() - 1
+  counts.tallies.size > plan.alternatives
+    and counts.tallies.all(tally => tally.visitors >= plan.sample())
+    and counts.through.day_number() >= last_day
+    and counts.entered.day_number() > last_day
+}
+
+pub fn decide(experiment: Experiment) -> Verdict {
+  // There's no winner before the plan is fulfilled, however it was amended, or on an uneven split.
+  claim if result is not :withheld(_) {
+    experiment.history.last() is some(counts)
+      and fulfills(counts, experiment.original)
+      and fulfills(counts, experiment.plan())
+      and counts.has_even_split()
+  }
+
+  // Nothing else holds up the verdict on a plan that wasn't amended.
+  claim if experiment.amendments.is_empty() and experiment.history.last() is some(counts) {
+    if fulfills(counts, experiment.original) and counts.has_even_split() {
+      result is not :withheld(_)
+    }
+  }
+
+  found = obstacles(experiment)
+  if not found.is_empty() { return :withheld(found) }
+  compare_pages(experiment.history.last() else panic("having no counts is an obstacle"))
+}
