@@ -1,0 +1,37 @@
+// The pieces of a report, which can be drawn on the screen or written as plain text.
+import unicode
+import unicode/wrapping
+
+const text_width = 78.0
+
+pub type Tone = plain | good | caution | bad
+
+pub type Block =
+  | heading(Text)
+  | paragraph(Text, Tone)
+  | grid(List<List<Text>>)  // the first row has the columns' titles
+
+// The first column names each row, and the others hold figures.
+pub fn align(rows: [List<Text>]) -> Text {
+  alignments =
+    List.filled_by(rows[0].size, column => if column == 0 { unicode.Align.left } else { :right })
+  unicode.format_table(rows, alignments).trim_end()
+}
+
+fn Block.to_text(self) -> Text {
+  match self {
+    :heading(title) => title + "\n" + "-".repeat(unicode.display_width(title))
+    :paragraph(words, _) =>
+      wrapping.at_spaces(words, text_width, word => F64(unicode.display_width(word))).join("\n")
+    :grid(rows) => align(rows)
+  }
+}
+
+pub fn to_text(blocks: [Block]) -> Text { blocks.map(block => block.to_text()).join("\n\n") + "\n" }
+
+test "headings are underlined, paragraphs wrap and figures line up" {
+  expect to_text([:heading("Café"), :grid([["Page", "Visitors"], ["A", "12"]])])
+    == "Café\n----\n\nPage  Visitors\nA           12\n"
+  expect to_text([:paragraph("word ".repeat(20), :plain)]).lines().map(line => line.size)
+    == [74, 24]
+}

@@ -1,0 +1,74 @@
+// The original plan beside its amendments, in words for the client.
+import time { Date }
+import ./blocks { Block }
+import ./experiment { Amendment, Experiment }
+import ./plan { Plan }
+
+pub fn percent<D: Decimal>(value: D) -> Text { value.text().without_trailing_zeros() + "%" }
+
+pub fn last_day(start: Date, weeks: Int) -> Text {
+  if start.plus_days(7 * weeks - 1) is some(date) { "{date}" } else { "after the year 9999" }
+}
+
+// Each thing that's shown about a plan, apart from its name, as a label and a value.
+fn facts(plan: Plan) -> List<(Text, Text)> {
+  [
+    ("Daily visitors", plan.daily_visitors.with_commas()),
+    ("Current install rate", percent(plan.install_rate)),
+    ("Smallest improvement", percent(plan.improvement)),
+    ("Alternatives", "{plan.alternatives}"),
+    ("First day", "{plan.start}"),
+    ("Improved install rate", percent(plan.improved_rate())),
+    ("Sample per page", plan.sample().with_commas()),
+    ("Duration", plan.weeks().with_noun("week")),
+    ("Last day", last_day(plan.start, plan.weeks())),
+  ]
+}
+
+fn side_by_side(experiment: Experiment) -> Block {
+  var rows: List<List<Text>> = [["", "Original"]]
+  for (label, value) in facts(experiment.original) { rows.push([label, value]) }
+  if not experiment.amendments.is_empty() {
+    rows[0].push("As amended")
+    for index, (_, value) in facts(experiment.plan()) {
+      edit row = rows[index + 1]
+      row.push(if value == row[1] { "same" } else { value })
+    }
+  }
+
+  :grid(rows)
+}
+
+fn describe(amendment: Amendment, before: Plan) -> Text {
+  var sentences = List<Text>()
+  if amendment.plan.name != before.name {
+    sentences.push("Name: \"{before.name}\" → \"{amendment.plan.name}\".")
+  }
+
+  old_facts = facts(before)
+  for index, (label, value) in facts(amendment.plan) {
+    old_value = old_facts[index].1
+    if value != old_value { sentences.push("{label}: {old_value} → {value}.") }
+  }
+
+  sentences.push(
+    if amendment.reason.is_empty() { "No reason was given." } else { "Reason: {amendment.reason}" }
+  )
+  sentences.join(" ")
+}
+
+pub fn section(experiment: Experiment) -> List<Block> {
+  var section: List<Block> = [
+    :paragraph("The plan was saved on {experiment.saved}, before any counts were entered.", :plain),
+    side_by_side(experiment),
+  ]
+
+  for index, amendment in experiment.amendments {
+    before = if index == 0 { experiment.original } else { experiment.amendments[index - 1].plan }
+    section.push(
+      :paragraph("Amendment {index + 1}, {amendment.made}. {describe(amendment, before)}", :caution)
+    )
+  }
+
+  section
+}
