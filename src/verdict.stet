@@ -16,8 +16,6 @@ pub type Verdict =
   | current_page_wins
   | inconclusive
 
-pub fn Verdict.declares_winner(self) -> Bool { self is :winners(_) | :current_page_wins }
-
 // Whoever amends a plan has seen results, so an amendment can raise the target but can't lower it.
 pub fn target(experiment: Experiment) -> Target {
   (original, amended) = (experiment.original, experiment.plan())

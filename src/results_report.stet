@@ -1,0 +1,141 @@
+// The verdict, the checks behind it and the differences, in words for the client.
+import ./blocks { Block }
+import ./counts { Counts, split_threshold }
+import ./difference { Difference }
+import ./experiment { Experiment }
+import ./plan_report
+import ./verdict { Obstacle }
+
+pub fn page_name(page: Int) -> Text {
+  if page == 0 { "Current page" } else { "Alternative {page}" }
+}
+
+table explain(obstacle: Obstacle) -> Str {
+  :no_counts      => "No counts have been entered."
+  :uncounted_page => "An alternative that was added has no counts."
+  :uneven_split   => "The traffic split is uneven, so these results can't be trusted. Check how visitors were assigned and counted."
+  :short_sample   => "The planned sample hasn't been reached."
+  :short_duration => "The planned duration hasn't been reached."
+}
+
+fn announce(winners: [Int], counts: Counts) -> Text {
+  names = winners.map(page_name).join(" and ")
+  var words: Text = if winners.size == 1 {
+    "Winner: {names}. It gets more installs per visitor than the current page."
+  } else {
+    "Joint winners: {names}. They get more installs per visitor than the current page."
+  }
+
+  others = verdict.better_than_current(counts).filter(page => not winners.has(page))
+  if not others.is_empty() {
+    words += " {others.map(page_name).join(" and ")} also beat the current page, by less."
+    words += " The alternatives weren't tested against each other."
+  }
+
+  words
+}
+
+fn headline(experiment: Experiment) -> Block {
+  match verdict.decide(experiment) {
+    :withheld(obstacles) => :paragraph(
+      "No winner can be declared. " + obstacles.map(obstacle => explain(obstacle)).join(" "),
+      if obstacles.has(:uneven_split) { :bad } else { :caution },
+    )
+    :winners(pages) => {
+      counts = experiment.history.last() else panic("a winner has counts")
+      :paragraph(announce(pages, counts), :good)
+    }
+    :current_page_wins => :paragraph(
+      "Winner: the current page. Every alternative gets fewer installs per visitor.",
+      :good,
+    )
+    :inconclusive => :paragraph(
+      "No clear winner. The plan is complete, and no alternative was shown to beat the current page.",
+      :caution,
+    )
+  }
+}
+
+fn check(is_met: Bool, words: Str) -> Block {
+  if is_met { :paragraph("✓ {words}", :plain) } else { :paragraph("✗ {words}", :caution) }
+}
+
+fn checks(experiment: Experiment, counts: Counts) -> List<Block> {
+  target = verdict.target(experiment)
+  obstacles = verdict.obstacles(experiment)
+  fewest = if obstacles.has(:uncounted_page) { 0 } else { counts.fewest_visitors() }
+  days = "{counts.full_days(target.start).with_commas()} of {target.days().with_commas()}"
+  dates = "{target.start} to {plan_report.last_day(target.start, target.weeks)}"
+  [
+    check(
+      fewest >= target.sample,
+      "Sample: {fewest.with_commas()} of {target.sample.with_commas()} visitors on the least visited page.",
+    ),
+    check(not obstacles.has(:short_duration), "Duration: {days} full days ({dates})."),
+    if counts.has_even_split() {
+      check(
+        true,
+        "Traffic split: no sign of uneven traffic (p = {counts.split_p_value().to_fixed(3)}).",
+      )
+    } else {
+      check(false, "Traffic split: too uneven to put down to chance (p < {split_threshold}).")
+    },
+  ]
+}
+
+fn points(fraction: F64, places: Int) -> Text {
+  sign = if fraction > 0.0 { "+" } else if fraction < 0.0 { "-" } else { "" }
+  sign + (fraction.abs() * 100.0).to_fixed(places)
+}
+
+// The estimate and its interval, with enough places to show two digits of the interval's width.
+fn difference_cells(found: Difference) -> List<Text> {
+  var places = 2
+  while (found.high - found.low) * F64(10).powi(places + 2) < 10.0 { places += 1 }
+  [points(found.estimate, places), "{points(found.low, places)} to {points(found.high, places)}"]
+}
+
+fn comparison(counts: Counts) -> Block {
+  var rows: List<List<Text>> = [
+    ["Page", "Visitors", "Installs", "Rate", "Difference", "95% interval"],
+  ]
+  for page, tally in counts.tallies {
+    rate = difference.install_rate(tally).map(share => (share * 100.0).to_fixed(2) + "%") else "n/a"
+    var row: List<Text> = [
+      page_name(page),
+      tally.visitors.with_commas(),
+      tally.installs.with_commas(),
+      rate,
+    ]
+    if page > 0 {
+      row += verdict.against_current(counts, page).map(difference_cells) else ["n/a", "n/a"]
+    }
+
+    rows.push(row)
+  }
+
+  :grid(rows)
+}
+
+pub fn section(experiment: Experiment) -> List<Block> {
+  var section: List<Block> = [headline(experiment)]
+  counts = experiment.history.last() else {
+    plan = experiment.original
+    sample = plan.sample().with_commas()
+    duration = "{plan.weeks().with_noun("week")} ({plan.start} to {plan_report.last_day(plan.start, plan.weeks())})"
+    section.push(
+      :paragraph(
+        "The plan needs {sample} visitors on each of {plan.pages()} pages, and {duration}.",
+        :plain,
+      )
+    )
+    return section
+  }
+
+  var note = "Differences are from the current page, in percentage points."
+  if not verdict.obstacles(experiment).is_empty() {
+    note += " They are provisional, so don't act on them."
+  }
+
+  section + checks(experiment, counts) + [comparison(counts), :paragraph(note, :plain)]
+}

@@ -1,0 +1,79 @@
+import ./counts { Tally }
+import ./plan { Plan, max_visitors }
+import ./samples { day, experiment_through, second_wins, usual_plan }
+
+fn report(experiment: Experiment) -> Text { blocks.to_text(section(experiment)) }
+
+fn final_report(installs: [Int]) -> Text {
+  report(experiment_through(14, installs.map(count => (5000, count)))).replace("\n", " ")
+}
+
+test "a finished experiment shows its winner, its checks and its intervals" {
+  expect report(experiment_through(14, second_wins)) == """
+    Winner: Alternative 2. It gets more installs per visitor than the current
+    page.
+
+    ✓ Sample: 5,000 of 4,558 visitors on the least visited page.
+
+    ✓ Duration: 14 of 14 full days (2027-03-01 to 2027-03-14).
+
+    ✓ Traffic split: no sign of uneven traffic (p = 1.000).
+
+    Page           Visitors  Installs    Rate  Difference    95% interval
+    Current page      5,000     1,500  30.00%
+    Alternative 1     5,000     1,520  30.40%       +0.40  -1.66 to +2.46
+    Alternative 2     5,000     1,700  34.00%       +4.00  +1.91 to +6.09
+
+    Differences are from the current page, in percentage points.
+
+    """
+}
+
+test "each check that fails is marked" {
+  text = report(experiment_through(3, [(900, 300), (0, 0), (900, 500)]))
+  expect text.starts_with("No winner can be declared.") and text.contains("provisional")
+  expect text.contains("✗ Sample: 0 of 4,558") and text.contains("✗ Duration: 3 of 14")
+  expect text.contains("✗ Traffic split") and text.count("n/a") == 3
+}
+
+test "an added alternative has none of its sample" {
+  var experiment = experiment_through(14, second_wins)
+  experiment.change_plan(Plan { ..usual_plan(), alternatives: 3, improvement: 20 }, "", day(15))
+  expect report(experiment).contains("✗ Sample: 0 of 4,558")
+}
+
+test "the words for each ending" {
+  expect final_report([1500, 1500, 1500]).starts_with("No clear winner.")
+  expect final_report([1500, 1200, 1200]).starts_with("Winner: the current page.")
+  expect final_report([1500, 1700, 1700])
+    .starts_with("Joint winners: Alternative 1 and Alternative 2.")
+  expect final_report([1500, 1700, 1690]).contains("Alternative 2 also beat the current page")
+}
+
+test "a narrow interval gets more places" {
+  expect difference_cells(Difference { estimate: 0.00002, low: -0.00001, high: 0.00005 })
+    == ["+0.0020", "-0.0010 to +0.0050"]
+}
+
+test "the most extreme counts can be shown" {
+  installs = (each(0, 1, max_visitors), each(0, max_visitors - 1, max_visitors))
+  pages = [(max_visitors, installs.0), (max_visitors, installs.1), (1, 1)]
+  text = report(experiment_through(14, pages))
+  expect text.contains("1,000,000,000,000,000") and not text.contains("NaN")
+}
+
+type LastDay = Int where 12 <= it <= 15
+type NearSample = Int where 4500 <= it <= 5200
+
+test "the words never name a winner early, or on a lopsided split" (
+  last_day: LastDay,
+  a: NearSample,
+  b: NearSample,
+) {
+  text = report(experiment_through(last_day, [(a, 100), (a, 100), (b, 2000)]))
+  is_complete = last_day >= 14 and min(a, b) >= 4558
+  if not is_complete or (a - b).abs() > 330 { expect not text.contains("Winner") }
+  if is_complete and (a - b).abs() < 300 { expect text.starts_with("Winner: Alternative 2.") }
+}
+
+test "any experiment can be reported" (experiment: Experiment) { _ = report(experiment) }
