@@ -32,15 +32,31 @@ pub fn target(experiment: Experiment) -> Target {
 
 pub fn Target.days(self) -> Int { 7 * @weeks }
 
-pub fn obstacles(experiment: Experiment) -> List<Obstacle> {
-  counts = experiment.history.last() else return [:no_counts]
-  needed = target(experiment)
+fn failed_checks(counts: Counts, needed: Target) -> List<Obstacle> {
   var found = List<Obstacle>()
-  if counts.tallies.size < experiment.plan().pages() { found.push(:uncounted_page) }
   if not counts.has_even_split() { found.push(:uneven_split) }
   if counts.fewest_visitors() < needed.sample { found.push(:short_sample) }
   if counts.full_days(needed.start) < needed.days() { found.push(:short_duration) }
   found
+}
+
+pub fn obstacles(experiment: Experiment) -> List<Obstacle> {
+  counts = experiment.history.last() else return [:no_counts]
+  var found = failed_checks(counts, target(experiment))
+  if counts.tallies.size < experiment.plan().pages() { found.push(:uncounted_page) }
+  found
+}
+
+// If counts completed the original plan and the experiment went on anyway, returns their last day.
+pub fn overran_from(experiment: Experiment) -> Date? {
+  latest = try experiment.history.last()
+  plan = experiment.original
+  needed = Target { sample: plan.sample(), weeks: plan.weeks(), start: plan.start }
+  complete = experiment.history.first_where(counts => {
+    counts.through < latest.through and failed_checks(counts, needed).is_empty()
+  })
+
+  complete?.through
 }
 
 pub fn against_current(counts: Counts, alternative: Int) -> Difference? {

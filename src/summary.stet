@@ -1,0 +1,96 @@
+// The summary for the client, and the parts of it that the results page shows by themselves.
+import ./blocks { Block }
+import ./counts { Counts, split_threshold }
+import ./experiment { Experiment }
+import ./plan_report
+import ./results_report
+import ./verdict
+
+pub fn title(experiment: Experiment) -> Text {
+  name = experiment.plan().name
+  if name.is_empty() { "App store page comparison" } else { name }
+}
+
+// Running totals only grow, so counts that don't follow on from those before are a correction.
+fn is_correction(history: [Counts], index: Int) -> Bool {
+  if index == 0 { return false }
+  (before, after) = (history[index - 1], history[index])
+  after.through <= before.through or any page, earlier in before.tallies {
+    after.tallies.get(page) is some(later)
+      and (later.visitors < earlier.visitors or later.installs < earlier.installs)
+  }
+}
+
+// The results, and then whatever the client should know before relying on them.
+pub fn results(experiment: Experiment) -> List<Block> {
+  var cautions = List<Text>()
+  if not experiment.amendments.is_empty() {
+    cautions.push(
+      "The plan has {experiment.amendments.size.with_noun("amendment")}, made after "
+        + "results were entered. The results are held to both the original and the amended plan."
+    )
+  }
+
+  if any index in 0..experiment.history.size { is_correction(experiment.history, index) } {
+    cautions.push("Some counts were corrected. The earlier ones are still listed under Counts.")
+  }
+
+  if verdict.overran_from(experiment) is some(date) {
+    cautions.push(
+      "The counts through {date} had already completed the original plan. Looking "
+        + "again after that raises the chance of a false winner."
+    )
+  }
+
+  results_report.section(experiment) + cautions.map(words => Block.paragraph(words, :caution))
+}
+
+// Every set of counts that was entered, the latest first.
+pub fn history(experiment: Experiment) -> List<Block> {
+  if not experiment.has_results() { return [:paragraph("No counts have been entered.", :plain)] }
+  var section = List<Block>()
+  for index, counts in reverse experiment.history {
+    dates = "Through {counts.through}, entered on {counts.entered}"
+    section.push(
+      if is_correction(experiment.history, index) {
+        :paragraph("{dates} as a correction:", :caution)
+      } else {
+        :paragraph("{dates}:", :plain)
+      }
+    )
+
+    var rows: List<List<Text>> = [["Page", "Visitors", "Installs"]]
+    for page, tally in counts.tallies {
+      name = results_report.page_name(page)
+      rows.push([name, tally.visitors.with_commas(), tally.installs.with_commas()])
+    }
+
+    section.push(:grid(rows))
+  }
+
+  section
+}
+
+fn method() -> Text {
+  """
+    Each alternative is compared with the current page, and beats it only if its whole interval is
+    above zero. The intervals are Newcombe's score intervals, widened for the number of alternatives
+    (Bonferroni) to give 95% confidence in all of them at once. The sample gives an 80% chance of
+    finding the smallest improvement in the plan. The pages should share the traffic equally, and
+    the split fails if a chi-square test gives p < {split_threshold}.
+    """.replace("\n", " ")
+}
+
+pub fn whole(experiment: Experiment) -> List<Block> {
+  var heading = title(experiment)
+  if experiment.history.last() is some(counts) { heading += ": results through {counts.through}" }
+  var summary: List<Block> = [:heading(heading)]
+  summary += results(experiment)
+  summary.push(:heading("Plan"))
+  summary += plan_report.section(experiment)
+  summary.push(:heading("Counts"))
+  summary += history(experiment)
+  summary + [:heading("Method"), :paragraph(method(), :plain)]
+}
+
+pub fn to_text(experiment: Experiment) -> Text { blocks.to_text(whole(experiment)) }

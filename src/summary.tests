@@ -1,0 +1,35 @@
+import ./plan { Plan }
+import ./samples { counts_through, day, experiment_through, second_wins, usual_plan }
+
+const no_difference = [(4600, 1400), (4600, 1400), (4600, 1450)]
+
+test "an experiment that kept to its plan has every section, and no cautions" {
+  var experiment = experiment_through(13, no_difference)
+  experiment.record(counts_through(14, second_wins))
+  text = to_text(experiment)
+  expect text.starts_with("Spring screenshots: results through 2027-03-14\n")
+  expect text.contains(each("+1.91 to +6.09", "\nPlan\n", "Through 2027-03-13", "\nMethod\n"))
+  expect not whole(experiment).any(block => block is :paragraph(_, :caution))
+}
+
+test "the client is told of an amendment" {
+  var experiment = experiment_through(14, second_wins)
+  experiment.change_plan(Plan { ..usual_plan(), improvement: 20 }, "Hurry", day(15))
+  expect to_text(experiment).contains(each("The plan has 1 amendment", "Reason: Hurry"))
+}
+
+test "the client is told of a correction, and sees what it replaced" {
+  var experiment = experiment_through(7, second_wins)
+  experiment.record(each(counts_through(7, [(6000, 1800); 3]), counts_through(8, no_difference)))
+  expect to_text(experiment).contains(each("were corrected", "as a correction", "1,520"))
+}
+
+test "the client is told if the winner came from running past the plan's end" {
+  var experiment = experiment_through(14, no_difference)
+  experiment.record(counts_through(21, second_wins))
+  expect to_text(experiment).contains("The counts through 2027-03-14 had already completed")
+}
+
+test "any experiment has a summary" (experiment: Experiment) {
+  expect to_text(experiment).ends_with("0.001.\n")
+}
