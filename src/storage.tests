@@ -1,0 +1,61 @@
+import system { FakeDisk }
+import tasks
+import ./samples { counts_through, experiment_through, second_wins }
+
+with Fs, Disk, FileInfo, FileControl = FakeDisk.new()
+
+fn first_week() -> Experiment { experiment_through(7, second_wins) }
+
+fn continued_to(last_day: Int) -> Experiment {
+  var experiment = first_week()
+  experiment.record(counts_through(last_day, second_wins))
+  experiment
+}
+
+test "an experiment is saved in a new folder, and a save can be repeated" {
+  expect load("acme") is none
+  for _ in 0..2 { save("acme", none, first_week()) }
+  expect load("acme") == first_week()
+}
+
+test "a window that's out of date can neither save nor write a summary" {
+  save("acme", none, continued_to(8))
+  expect save("acme", each(none, some(first_week())), continued_to(9)) fails ChangedElsewhere { .. }
+  expect write_summary("acme", first_week()) fails ChangedElsewhere { .. }
+  expect load("acme") == continued_to(8) and not io.exists("acme/summary.txt")
+}
+
+test "of several saves at once, one is kept and the others are refused" {
+  save("acme", none, first_week())
+  outcomes = tasks.map([8, 9, 10], last_day => {
+    save("acme", first_week(), continued_to(last_day)) catch ChangedElsewhere(_) { return none }
+    some(last_day)
+  })
+
+  kept = outcomes.filter_map(outcome => outcome)
+  expect kept.size == 1 and load("acme") == continued_to(kept[0])
+}
+
+test "a power cut leaves the old experiment or the new, and the new if the save had finished" {
+  save("acme", none, first_week())
+  Disk.power_loss_after = each(0..12)
+  var is_saved = true
+  save("acme", first_week(), continued_to(8)) catch io.Error(_) { is_saved = false }
+  Disk.restart(each(0..4))
+  expect load("acme") == continued_to(8) or (not is_saved and load("acme") == first_week())
+}
+
+test "a damaged file is refused, and left alone" {
+  good = json.encode(first_week())
+  damaged: Text = each(
+    "",
+    good.replace(`"installs":1500`, `"installs":5001`),
+    good.replace(`"alternatives":2`, `"alternatives":3`),
+    good.replace(`"improvement":10.00`, `"improvement":0`),
+  )
+  io.make_folders("acme")
+  io.save("acme/experiment.json", damaged)
+  expect load("acme") fails json.Error { .. }
+  expect save("acme", none, first_week()) fails json.Error { .. }
+  expect io.read_text("acme/experiment.json") == damaged
+}
