@@ -1,0 +1,72 @@
+// What has been typed into the planning form, and the plan that it makes.
+import time { Date }
+import unicode
+import ./fields { Problem }
+import ./plan { Improvement, InstallRate, Plan, is_reachable, max_visitors }
+import ./stats { max_alternatives }
+
+pub table Field  | label: Str               | hint: Str {
+  title          | "Name"                   | "optional, for the summary"
+  daily_visitors | "Daily visitors"         | "to all of the pages together"
+  install_rate   | "Current install rate %" | "installs per 100 visitors"
+  improvement    | "Smallest improvement %" | "relative: 10 takes 30% to 33%"
+  alternatives   | "Alternatives"           | "besides the current page"
+  start          | "First day"              | "YYYY-MM-DD"
+}
+
+pub fn Field.problem(self, message: Str) -> Problem { Problem { field: @name, message } }
+
+// `texts` has an entry for each Field. Only an amendment has a reason.
+pub data PlanForm { texts: [Text; 6], reason: Text = "" }
+
+pub fn PlanForm.blank(today: Date) -> PlanForm {
+  PlanForm { texts: ["", "", "", "", "", "{today}"] }
+}
+
+pub fn PlanForm.filled(plan: Plan) -> PlanForm {
+  PlanForm {
+    texts: [
+      plan.name,
+      "{plan.daily_visitors}",
+      plan.install_rate.text().without_trailing_zeros(),
+      plan.improvement.text().without_trailing_zeros(),
+      "{plan.alternatives}",
+      "{plan.start}",
+    ],
+  }
+}
+
+fn PlanForm.typed(self, field: Field) -> Str { unicode.trim(@texts[Int(field)]) }
+
+fn read_rate(typed: Str) -> InstallRate? { InstallRate.of(try fields.percent(typed)) }
+
+fn read_improvement(typed: Str, rate: InstallRate) -> Improvement? {
+  improvement = try Improvement.of(try fields.percent(typed))
+  if is_reachable(rate, improvement) { improvement } else { none }
+}
+
+// Fails with the first field that's wrong.
+pub fn PlanForm.to_plan(self) -> Plan {
+  daily_visitors = fields.whole_number(@typed(:daily_visitors), 1, max_visitors)
+    else fail Field.daily_visitors.problem(
+      "Enter the daily visitors as a whole number from 1 to {max_visitors.with_commas()}."
+    )
+
+  install_rate = read_rate(@typed(:install_rate)) else fail Field.install_rate.problem(
+    "Enter an install rate from 0.01 to 99.99, to two places at most."
+  )
+
+  improvement = read_improvement(@typed(:improvement), install_rate)
+    else fail Field.improvement.problem(
+      "Enter an improvement above 0, to two places at most, that doesn't take the rate past 100%."
+    )
+
+  alternatives = fields.whole_number(@typed(:alternatives), 1, max_alternatives)
+    else fail Field.alternatives.problem(
+      "Enter a number of alternatives from 1 to {max_alternatives}."
+    )
+
+  start =
+    Date.parse(@typed(:start)) else fail Field.start.problem("Enter the first day as YYYY-MM-DD.")
+  Plan { name: @typed(:title), daily_visitors, install_rate, improvement, alternatives, start }
+}
