@@ -47,6 +47,10 @@ fn read_improvement(typed: Str, rate: InstallRate) -> Improvement? {
 
 // Fails with the first field that's wrong.
 pub fn PlanForm.to_plan(self) -> Plan {
+  if @typed(:daily_visitors).is_empty() {
+    fail Field.daily_visitors.problem("Enter the daily visitors.")
+  }
+
   daily_visitors = fields.whole_number(@typed(:daily_visitors), 1, max_visitors)
     else fail Field.daily_visitors.problem(
       "Enter the daily visitors as a whole number from 1 to {max_visitors.with_commas()}."

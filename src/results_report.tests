@@ -1,4 +1,3 @@
-import ./counts { Tally }
 import ./plan { Plan, max_visitors }
 import ./samples { day, experiment_through, second_wins, usual_plan }
 
