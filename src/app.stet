@@ -3,11 +3,12 @@ import io
 import json
 import time { Date }
 import ./blocks { Tone }
+import ./counts_form { CountsForm }
 import ./experiment { Experiment }
 import ./plan_form { PlanForm }
 import ./storage
 
-pub type Screen = planning(PlanForm) | results
+pub type Screen = planning(PlanForm) | counting(CountsForm) | results
 
 pub data Notice { message: Text, tone: Tone }
 
@@ -25,6 +26,10 @@ pub fn App.open(folder: Path, today: Date) -> App {
   App { folder, experiment, screen }
 }
 
+pub fn App.saved(self) -> read Experiment {
+  @experiment else panic("only the planning form is open until a plan is saved")
+}
+
 pub fn App.tell(edit self, message: Str, tone: Tone) { @notice = Notice { message, tone } }
 
 // Returns whether `write` succeeded, and tells the user if it didn't.
@@ -38,6 +43,7 @@ fn App.try_writing(
       json.Error(problem) => "{storage.experiment_file} is damaged: {problem}"
       storage.ChangedElsewhere(change) => {
         @experiment = change.latest
+        if edit @screen is :counting(form) { form.fit(change.latest.plan()) }
         "another window changed this experiment. Its changes are now loaded, so check them and try again."
       }
     }
@@ -63,8 +69,18 @@ pub fn App.save_plan(edit self, form: PlanForm, today: Date) {
   @commit(Experiment.new(form.to_plan(), today), "The plan is saved.")
 }
 
+pub fn App.begin_counts(edit self, today: Date) {
+  @screen = :counting(CountsForm.blank(@saved().plan(), today))
+}
+
+pub fn App.save_counts(edit self, form: CountsForm, today: Date) {
+  var changed = copy @saved()
+  changed.record(form.to_counts(changed.plan().start, today))
+  @commit(changed, "The counts are saved. Press w to write the summary.")
+}
+
 pub fn App.write_summary(edit self) {
-  experiment = @experiment else panic("the results page has an experiment")
+  experiment = copy @saved()
   if @try_writing(folder => storage.write_summary(folder, experiment)) {
     @tell("The summary is in {storage.summary_file}, in {@folder.display()}.", :good)
   }

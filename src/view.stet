@@ -3,6 +3,7 @@ import time { Date }
 import extra/term_ui as ui
 import ./app { App }
 import ./blocks { Block }
+import ./counts_view
 import ./experiment { Experiment }
 import ./plan_report
 import ./plan_view
@@ -43,7 +44,15 @@ fn open_screen(edit app: App, today: Date) {
       :submitted => app.save_plan(form, today)
       :canceled => ui.quit()
     }
-    :results => results_page(edit app)
+    :counting(form) => {
+      experiment = app.experiment else panic("counts are for a saved plan")
+      match counts_view.show(edit form, experiment) {
+        :editing => {}
+        :submitted => app.save_counts(form, today)
+        :canceled => app.screen = :results
+      }
+    }
+    :results => results_page(edit app, today)
   }
 }
 
@@ -56,7 +65,7 @@ fn contents(tab: Tab, experiment: Experiment) -> List<Block> {
   }
 }
 
-fn results_page(edit app: App) {
+fn results_page(edit app: App, today: Date) {
   experiment = app.experiment else panic("the results page opens once a plan is saved")
   ui.panel(summary.title(experiment), height: :fill, gap: 1, padding: (1, 0), () => {
     ui.row(() => {
@@ -68,6 +77,7 @@ fn results_page(edit app: App) {
     ui.scroll(open.name, () => widgets.report(contents(open, experiment)))
   })
 
+  if ui.is_pressed(:char('c'), help: "enter counts") { app.begin_counts(today) }
   if ui.is_pressed(:char('w'), help: "write summary") { app.write_summary() }
   if ui.is_pressed(:char('q'), help: "quit") { ui.quit() }
 }

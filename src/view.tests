@@ -65,3 +65,48 @@ test "after a failed save, the form is still there to save again" {
   Fs.free_bytes = 1_000_000
   expect user.press(save).contains("The plan is saved.")
 }
+
+const winning_counts = "5000\r1500\r5000\r1520\r5000\r1700\r\r"
+
+// A user who saved the usual plan on day 1, and has come back to its results page.
+fn User.returning(today: Date) -> User {
+  var planner = User.new(day(1))
+  _ = planner.press(usual_keys + save)
+  User.new(today)
+}
+
+test "the same counts win only once the last day is over" {
+  var user = User.returning(day(14))
+  expect user.press("c\r{winning_counts}").contains("✗ Duration: 13 of 14")
+  expect user.press("c").contains("was 1,520")
+  expect user.press("{clear}2027-03-14\r{winning_counts}").contains("No winner can be declared.")
+
+  user.today = day(15)
+  expect user.press("").contains("No winner can be declared.")
+  expect user.press("c\r{winning_counts}w").contains("Winner: Alternative 2.")
+  expect io.read_text("acme/summary.txt").contains("Winner: Alternative 2.")
+  expect storage.load("acme")?.history.size == 3
+}
+
+test "counts that can't be right are refused, at the field that's wrong" {
+  var user = User.returning(day(8))
+  mistakes: List<(Text, Text)> = [
+    ("{clear}2027-03-09\r{winning_counts}", "through"),
+    ("{clear}2027-02-28\r{winning_counts}", "through"),
+    ("{clear}Monday\r{winning_counts}", "through"),
+    ("\r9\r1\r9\r10\r9\r1{save}", "installs 1"),
+    ("\r9\r1\r9\r1{save}", "visitors 2"),
+    ("\r-9{save}", "visitors 0"),
+  ]
+  (keys, field) = mistakes[each(0..6)]
+  expect user.press("c{keys}").contains("Not saved.") and user.session.focused_name() == field
+  expect user.press(escape).contains("No counts have been entered.")
+}
+
+test "two windows both keep their counts" {
+  var first = User.returning(day(8)), second = User.new(day(9))
+  _ = first.press("c\r{winning_counts}")
+  expect second.press("c\r{winning_counts}").contains("another window")
+  expect second.press(save).contains("The counts are saved.")
+  expect storage.load("acme")?.history.map(counts => counts.through) == [day(7), day(8)]
+}

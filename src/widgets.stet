@@ -32,11 +32,12 @@ pub fn report(report_blocks: [Block]) {
 
 pub type FormOutcome = editing | submitted | canceled
 
+pub const input_width: ui.Length = :fixed(21)
 const save_button = "save"
 
 // One of a form's inputs, whose names are `order`. Enter goes to the next, and at last to Save.
 pub fn input(order: [Text], index: Int, edit value: Text, placeholder: Str = "") {
-  ui.row(width: :fixed(21), style: Style { underline: true }, () => {
+  ui.row(width: input_width, style: Style { underline: true }, () => {
     if ui.text_input(order[index], edit value, placeholder: placeholder) {
       focus_after(order, index)
     }

@@ -1,0 +1,61 @@
+// What has been typed into the form for counts, and the counts that it makes.
+import time { Date }
+import ./counts { Count, Counts, Tally }
+import ./fields { Problem }
+import ./plan { Plan, max_visitors }
+import ./results_report { page_name }
+
+pub data Row { visitors: Text = "", installs: Text = "" }
+pub data CountsForm { through: Text, rows: List<Row> }
+
+pub const through_field = "through"
+pub fn visitors_field(page: Int) -> Text { "visitors {page}" }
+pub fn installs_field(page: Int) -> Text { "installs {page}" }
+
+// The rows start empty, so that an old total can't be saved under a new date by accident.
+pub fn CountsForm.blank(plan: Plan, today: Date) -> CountsForm {
+  through = if today.plus_days(-1) is some(yesterday) and yesterday >= plan.start {
+    yesterday
+  } else {
+    today
+  }
+
+  CountsForm { through: "{through}", rows: List.filled(plan.pages(), Row {}) }
+}
+
+// Gives the form a row for each of the plan's pages, and keeps what was typed in those.
+pub fn CountsForm.fit(edit self, plan: Plan) {
+  @rows.truncate(plan.pages())
+  @rows.grow_to(plan.pages(), Row {})
+}
+
+fn read_count(typed: Str, field: Str, what: Str, most: Count) -> Count {
+  fields.whole_number(typed, 0, most) else fail Problem {
+    field,
+    message: "{what} must be a whole number from 0 to {most.with_commas()}.",
+  }
+}
+
+fn date_problem(message: Str) -> Problem { Problem { field: through_field, message } }
+
+// Fails with the first field that's wrong.
+pub fn CountsForm.to_counts(self, start: Date, today: Date) -> Counts {
+  claim if succeeds { result.entered == today }
+
+  through = Date.parse(@through.trim()) else fail date_problem("Enter the last day as YYYY-MM-DD.")
+  if through < start {
+    fail date_problem("Counts can't end before the plan's first day, {start}.")
+  }
+
+  if through > today { fail date_problem("Counts can't go past today, {today}.") }
+
+  var tallies = List<Tally>()
+  for page, row in @rows {
+    name = page_name(page)
+    visitors = read_count(row.visitors, visitors_field(page), "{name}'s visitors", max_visitors)
+    installs = read_count(row.installs, installs_field(page), "{name}'s installs", visitors)
+    tallies.push(Tally { visitors, installs })
+  }
+
+  Counts { through, entered: today, tallies }
+}
