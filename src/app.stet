@@ -4,8 +4,8 @@ import json
 import time { Date }
 import ./blocks { Tone }
 import ./counts_form { CountsForm }
-import ./experiment { Experiment }
-import ./plan_form { PlanForm }
+import ./experiment { DropsAlternative, Experiment }
+import ./plan_form { Field, PlanForm }
 import ./storage
 
 pub type Screen = planning(PlanForm) | counting(CountsForm) | results
@@ -65,8 +65,28 @@ fn App.commit(edit self, changed: Experiment, message: Str) {
   @tell(message, :good)
 }
 
+pub fn App.begin_change(edit self) { @screen = :planning(PlanForm.filled(@saved().plan())) }
+
 pub fn App.save_plan(edit self, form: PlanForm, today: Date) {
-  @commit(Experiment.new(form.to_plan(), today), "The plan is saved.")
+  plan = form.to_plan()
+  if @experiment is none {
+    return @commit(Experiment.new(plan, today), "The plan is saved.")
+  }
+
+  var changed = copy @saved()
+  changed.change_plan(plan, form.reason.trim(), today) catch DropsAlternative(_) {
+    fail Field.alternatives.problem("An alternative that has counts can't be dropped.")
+  }
+
+  message = if changed == @saved() {
+    "The plan is unchanged."
+  } else if changed.has_results() {
+    "The amendment is saved. The Plan tab shows it beside the original."
+  } else {
+    "The plan is saved."
+  }
+
+  @commit(changed, message)
 }
 
 pub fn App.begin_counts(edit self, today: Date) {

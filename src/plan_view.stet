@@ -1,30 +1,60 @@
 // The planning form, which shows how long the comparison must run as it's filled in.
 import extra/term_ui as ui
+import ./experiment { Experiment }
 import ./plan_form { Field, PlanForm }
 import ./plan_report { last_day, percent }
 import ./widgets { FormOutcome }
 
-pub fn show(edit form: PlanForm) -> FormOutcome {
-  order: List<Text> = Field.all.map(field => "{field.name}")
+table Purpose | title: Str          | button: Str          | escape: Str {
+  create      | "Plan a comparison" | "Save the plan"      | "quit"
+  replace     | "Edit the plan"     | "Save the plan"      | "cancel"
+  amend       | "Amend the plan"    | "Save the amendment" | "cancel"
+}
+
+table consequence(purpose: Purpose) -> Str {
+  :create  => "Saving fixes the plan that the results will be held to."
+  :replace => "No counts have been entered, so this replaces the saved plan."
+  :amend   => "The client will see this beside the original plan, which must still be met."
+}
+
+fn purpose_for(experiment: Experiment?) -> Purpose {
+  saved = experiment else return :create
+  if saved.has_results() { :amend } else { :replace }
+}
+
+pub fn show(edit form: PlanForm, experiment: Experiment?) -> FormOutcome {
+  purpose = purpose_for(experiment)
+  var order: List<Text> = Field.all.map(field => "{field.name}")
+  if purpose == :amend { order.push("reason") }
+
   var outcome = FormOutcome.editing
-  ui.panel("Plan a comparison", height: :fill, padding: (1, 0), () => {
+  ui.panel(purpose.title, height: :fill, padding: (1, 0), () => {
     ui.scroll("plan", takes_focus: false, () => ui.column(gap: 1, () => {
       ui.column(() => {
         for index, field in Field.all {
-          ui.row(gap: 1, () => {
-            widgets.field_label(field.label, ui.has_focus(field.name))
-            widgets.input(order, index, edit form.texts[index])
-            ui.label(field.hint, style: widgets.dim, width: :fill)
-          })
+          field_row(order, index, field.label, edit form.texts[index], field.hint)
+        }
+
+        if purpose == :amend {
+          field_row(order, order.size - 1, "Reason", edit form.reason, "optional, for the summary")
         }
       })
 
       preview(form)
-      outcome = widgets.form_controls(order, "Save the plan", "quit")
+      ui.text(consequence(purpose))
+      outcome = widgets.form_controls(order, purpose.button, purpose.escape)
     }))
   })
 
   outcome
+}
+
+fn field_row(order: [Text], index: Int, label: Str, edit value: Text, hint: Str) {
+  ui.row(gap: 1, () => {
+    widgets.field_label(label, ui.has_focus(order[index]))
+    widgets.input(order, index, edit value)
+    ui.label(hint, style: widgets.dim, width: :fill)
+  })
 }
 
 fn preview(form: PlanForm) {

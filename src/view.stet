@@ -39,10 +39,10 @@ pub fn show(edit app: App, today: Date) {
 
 fn open_screen(edit app: App, today: Date) {
   match edit app.screen {
-    :planning(form) => match plan_view.show(edit form) {
+    :planning(form) => match plan_view.show(edit form, app.experiment) {
       :editing => {}
       :submitted => app.save_plan(form, today)
-      :canceled => ui.quit()
+      :canceled => if app.experiment is none { ui.quit() } else { app.screen = :results }
     }
     :counting(form) => {
       experiment = app.experiment else panic("counts are for a saved plan")
@@ -77,7 +77,9 @@ fn results_page(edit app: App, today: Date) {
     ui.scroll(open.name, () => widgets.report(contents(open, experiment)))
   })
 
+  change_help = if experiment.has_results() { "amend plan" } else { "edit plan" }
   if ui.is_pressed(:char('c'), help: "enter counts") { app.begin_counts(today) }
+  if ui.is_pressed(:char('p'), help: change_help) { app.begin_change() }
   if ui.is_pressed(:char('w'), help: "write summary") { app.write_summary() }
   if ui.is_pressed(:char('q'), help: "quit") { ui.quit() }
 }

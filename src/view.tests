@@ -110,3 +110,69 @@ test "two windows both keep their counts" {
   expect second.press(save).contains("The counts are saved.")
   expect storage.load("acme")?.history.map(counts => counts.through) == [day(7), day(8)]
 }
+
+test "a plan is replaced until it has counts, and amended after" {
+  var user = User.returning(day(8))
+  expect user.press("p\r{clear}900{save}").contains("3 weeks")
+  expect storage.load("acme")?.original.daily_visitors == 900
+
+  _ = user.press("c\r{winning_counts}")
+  expect user.press("p{save}").contains("The plan is unchanged.")
+  screen = user.press("p\r{clear}2500\r\r\r\r\rWe got featured\r\r")
+  expect screen.contains("The amendment is saved.") and screen.contains("✗ Duration: 7 of 21")
+  plan_tab = user.press(right)
+  expect plan_tab.words().list().join(" ").contains("Daily visitors 900 2,500")
+  expect plan_tab.contains("featured") and storage.load("acme")?.amendments.size == 1
+}
+
+test "an alternative that has counts can't be dropped" {
+  var user = User.returning(day(8))
+  expect user.press("c\r{winning_counts}p\r\r\r\r{clear}1{save}").contains("can't be dropped")
+}
+
+test "an edit becomes an amendment if another window enters counts first" {
+  var counter = User.returning(day(8)), editor = User.new(day(8))
+  _ = editor.press("p\r{clear}900")
+  _ = counter.press("c\r{winning_counts}")
+  expect editor.press(save).contains("Amend the plan")
+  expect editor.press(save).contains("The amendment is saved.")
+  expect storage.load("acme")?.original == usual_plan()
+}
+
+test "the form for counts gains a page that another window has added" {
+  var counter = User.returning(day(8)), editor = User.new(day(8))
+  _ = editor.press("p\r\r\r\r{clear}3{save}")
+  expect counter.press("c\r{winning_counts}{save}").contains("Alternative 3's visitors must be")
+}
+
+table Action | keys: Str {
+  counts     | "c\r5000\r1500\r5000\r1520\r5000\r1700"
+  plan       | "p"
+  write      | "w"
+  next       | "\r"
+  back       | "\x1b[A"
+  tab        | "\x1b[C"
+  digit      | "3"
+  erase      | "\x7f"
+  submit     | "\x13"
+  cancel     | "\x1b"
+}
+
+test "whatever two windows do, nothing saved is lost or rewritten" (steps: [(Bool, Action); 30]) {
+  var users = [User.returning(day(8)), User.new(day(9))]
+  for (is_second, action) in steps {
+    before = storage.load("acme") else panic("it was saved")
+    _ = users[Int(is_second)].press(action.keys)
+    after = storage.load("acme") else panic("it was saved")
+    expect after.history.first_items(before.history.size) == before.history
+    expect after.amendments.first_items(before.amendments.size) == before.amendments
+    expect not before.has_results() or after.original == before.original
+  }
+}
+
+test "every screen can be drawn at any size" (columns: u8, rows: u8) {
+  var user = User.returning(day(15))
+  user.session.resize((Int(columns), Int(rows)))
+  for keys in ["c\r", winning_counts, right, right, right, "p"] { _ = user.press(keys) }
+  expect user.app.screen is :planning(_) and user.app.saved().has_results()
+}
