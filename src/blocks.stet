@@ -6,9 +6,16 @@ const text_width = 78.0
 
 pub type Tone = plain | good | caution | bad
 
+pub data Check { is_met: Bool, words: Text }
+
+pub fn Check.line(self) -> Text {
+  if @is_met { "✓ {@words}" } else { "✗ {@words}" }
+}
+
 pub type Block =
   | heading(Text)
   | paragraph(Text, Tone)
+  | checklist(List<Check>)
   | grid(List<List<Text>>)  // the first row has the columns' titles
 
 // The first column names each row, and the others hold figures.
@@ -23,6 +30,7 @@ fn Block.to_text(self) -> Text {
     :heading(title) => title + "\n" + "-".repeat(unicode.display_width(title))
     :paragraph(words, _) =>
       wrapping.at_spaces(words, text_width, word => F64(unicode.display_width(word))).join("\n")
+    :checklist(checks) => checks.map(check => check.line()).join("\n")
     :grid(rows) => align(rows)
   }
 }

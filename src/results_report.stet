@@ -1,5 +1,5 @@
 // The verdict, the checks behind it and the differences, in words for the client.
-import ./blocks { Block }
+import ./blocks { Block, Check }
 import ./counts { Counts, split_threshold }
 import ./difference { Difference }
 import ./experiment { Experiment }
@@ -18,8 +18,14 @@ table explain(obstacle: Obstacle) -> Str {
   :short_duration => "The planned duration hasn't been reached."
 }
 
+fn list_pages(pages: [Int]) -> Text {
+  (first, last) = (pages[..pages.size - 1], pages[pages.size - 1])
+  if first.is_empty() { return page_name(last) }
+  "Alternatives {first.map(page => "{page}").join(", ")} and {last}"
+}
+
 fn announce(winners: [Int], counts: Counts) -> Text {
-  names = winners.map(page_name).join(" and ")
+  names = list_pages(winners)
   var words: Text = if winners.size == 1 {
     "Winner: {names}. It gets more installs per visitor than the current page."
   } else {
@@ -28,7 +34,7 @@ fn announce(winners: [Int], counts: Counts) -> Text {
 
   others = verdict.better_than_current(counts).filter(page => not winners.has(page))
   if not others.is_empty() {
-    words += " {others.map(page_name).join(" and ")} also beat the current page, by less."
+    words += " {list_pages(others)} also beat the current page, by less."
     words += " The alternatives weren't tested against each other."
   }
 
@@ -56,31 +62,30 @@ fn headline(experiment: Experiment) -> Block {
   }
 }
 
-fn check(is_met: Bool, words: Str) -> Block {
-  if is_met { :paragraph("✓ {words}", :plain) } else { :paragraph("✗ {words}", :caution) }
-}
-
-fn checks(experiment: Experiment, counts: Counts) -> List<Block> {
+fn checks(experiment: Experiment, counts: Counts) -> Block {
   target = verdict.target(experiment)
   obstacles = verdict.obstacles(experiment)
   fewest = if obstacles.has(:uncounted_page) { 0 } else { counts.fewest_visitors() }
   days = "{counts.full_days(target.start).with_commas()} of {target.days().with_commas()}"
   dates = "{target.start} to {plan_report.last_day(target.start, target.weeks)}"
-  [
-    check(
-      fewest >= target.sample,
-      "Sample: {fewest.with_commas()} of {target.sample.with_commas()} visitors on the least visited page.",
-    ),
-    check(not obstacles.has(:short_duration), "Duration: {days} full days ({dates})."),
-    if counts.has_even_split() {
-      check(
-        true,
-        "Traffic split: no sign of uneven traffic (p = {counts.split_p_value().to_fixed(3)}).",
-      )
-    } else {
-      check(false, "Traffic split: too uneven to put down to chance (p < {split_threshold}).")
+  sample = "{fewest.with_commas()} of {target.sample.with_commas()}"
+  split: Text = if counts.has_even_split() {
+    "no sign of uneven traffic (p = {counts.split_p_value().to_fixed(3)})"
+  } else {
+    "too uneven to put down to chance (p < {split_threshold})"
+  }
+
+  :checklist([
+    Check {
+      is_met: fewest >= target.sample,
+      words: "Sample: {sample} visitors on the least visited page.",
     },
-  ]
+    Check {
+      is_met: not obstacles.has(:short_duration),
+      words: "Duration: {days} full days ({dates}).",
+    },
+    Check { is_met: counts.has_even_split(), words: "Traffic split: {split}." },
+  ])
 }
 
 fn points(fraction: F64, places: Int) -> Text {
@@ -117,6 +122,7 @@ fn comparison(counts: Counts) -> Block {
   :grid(rows)
 }
 
+// The first block is the verdict.
 pub fn section(experiment: Experiment) -> List<Block> {
   var section: List<Block> = [headline(experiment)]
   counts = experiment.history.last() else {
@@ -137,5 +143,5 @@ pub fn section(experiment: Experiment) -> List<Block> {
     note += " They are provisional, so don't act on them."
   }
 
-  section + checks(experiment, counts) + [comparison(counts), :paragraph(note, :plain)]
+  section + [checks(experiment, counts), comparison(counts), :paragraph(note, :plain)]
 }

@@ -13,9 +13,7 @@ test "a finished experiment shows its winner, its checks and its intervals" {
     page.
 
     ✓ Sample: 5,000 of 4,558 visitors on the least visited page.
-
     ✓ Duration: 14 of 14 full days (2027-03-01 to 2027-03-14).
-
     ✓ Traffic split: no sign of uneven traffic (p = 1.000).
 
     Page           Visitors  Installs    Rate  Difference    95% interval
@@ -44,8 +42,7 @@ test "an added alternative has none of its sample" {
 test "the words for each ending" {
   expect final_report([1500, 1500, 1500]).starts_with("No clear winner.")
   expect final_report([1500, 1200, 1200]).starts_with("Winner: the current page.")
-  expect final_report([1500, 1700, 1700])
-    .starts_with("Joint winners: Alternative 1 and Alternative 2.")
+  expect final_report([1500, 1700, 1700]).starts_with("Joint winners: Alternatives 1 and 2.")
   expect final_report([1500, 1700, 1690]).contains("Alternative 2 also beat the current page")
 }
 

@@ -21,9 +21,13 @@ fn is_correction(history: [Counts], index: Int) -> Bool {
   }
 }
 
-// The results, and then whatever the client should know before relying on them.
+// The results, with whatever the client should know before relying on them just below the verdict.
 pub fn results(experiment: Experiment) -> List<Block> {
   var cautions = List<Text>()
+  if experiment.saved > experiment.original.start {
+    cautions.push("The plan was saved on {experiment.saved}, after the experiment had begun.")
+  }
+
   if not experiment.amendments.is_empty() {
     cautions.push(
       "The plan has {experiment.amendments.size.with_noun("amendment")}, made after "
@@ -42,7 +46,9 @@ pub fn results(experiment: Experiment) -> List<Block> {
     )
   }
 
-  results_report.section(experiment) + cautions.map(words => Block.paragraph(words, :caution))
+  var section = results_report.section(experiment)
+  if not cautions.is_empty() { section.insert(1, :paragraph(cautions.join(" "), :caution)) }
+  section
 }
 
 // Every set of counts that was entered, the latest first.

@@ -18,6 +18,11 @@ test "the client is told of an amendment" {
   expect to_text(experiment).contains(each("The plan has 1 amendment", "Reason: Hurry"))
 }
 
+test "the client is told of a plan that was saved after its first day" {
+  expect not to_text(Experiment.new(usual_plan(), day(1))).contains("had begun")
+  expect to_text(Experiment.new(usual_plan(), day(2))).contains("had begun")
+}
+
 test "the client is told of a correction, and sees what it replaced" {
   var experiment = experiment_through(7, second_wins)
   experiment.record(each(counts_through(7, [(6000, 1800); 3]), counts_through(8, no_difference)))

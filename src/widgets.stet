@@ -19,6 +19,11 @@ pub fn report(report_blocks: [Block]) {
       match block {
         :heading(title) => ui.text(title, style: Style { color: :cyan, bold: true })
         :paragraph(words, tone) => ui.text(words, style: style_of(tone))
+        :checklist(checks) => ui.column(() => {
+          for check in checks {
+            ui.text(check.line(), style: style_of(if check.is_met { :plain } else { :caution }))
+          }
+        })
         :grid(rows) => ui.column(() => {
           // A row wraps on a narrow screen, since cutting it would hide digits.
           for index, line in blocks.align(rows).lines() {
