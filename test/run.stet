@@ -1,11 +1,14 @@
 // Types into the built program, PROGRAM, on a terminal of its own, and checks what it draws.
 //
-// Keep this to starting, a key or two and quitting. Test whole screens with a ui.Session.
+// It takes the largest plan and the largest counts through to a summary.
 import exec
+import io
 import net
 import settings
 import tasks
 import extra/tui
+
+const most_visitors = 1_000_000_000_000_000
 
 // Plays the program's output on `screen`, which is a terminal emulator, until that shows `text`.
 fn wait_for(terminal: net.Conn, edit screen: tui.Pane, text: Str) {
@@ -29,8 +32,22 @@ fn main() {
   terminal = Exec.stream(child, :input) else panic("it has no terminal")
   var screen = tui.Pane.new(80, 24, 0)
   wait_for(terminal, edit screen, "Plan a comparison")
-  terminal.add("Icons\r1000\r30\r10\r2\x13".bytes)
-  wait_for(terminal, edit screen, "The plan needs 4,558 visitors")
+  terminal.add("Icons\r{most_visitors}\r0.01\r0.01\r99\r\x152020-01-01\x13".bytes)
+  wait_for(terminal, edit screen, "visitors on each of 100 pages")
+
+  terminal.add("c\r".bytes)
+  for page in 0..100 {
+    installs = 100_000_000_000 + page * 1_000_000
+    terminal.add("{most_visitors}\r{installs}\r".bytes)
+    wait_for(terminal, edit screen, " {installs} ")
+  }
+
+  terminal.add("\rw".bytes)
+  wait_for(terminal, edit screen, "The summary is in summary.txt")
+  if not io.read_text("acme/summary.txt").contains("Winner: Alternative 99.") {
+    panic("the summary doesn't name the winner")
+  }
+
   terminal.add("q".bytes)
 
   // Read to the end, since it can't end while the terminal's buffer is full.
