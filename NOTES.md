@@ -14,3 +14,14 @@
 5. No amendment gets me a winner sooner than the original plan allowed.
 6. A winner is a page that the counts show to be better, allowing for how many alternatives I tried.
 7. Counts and amendments that I've saved are never lost.
+
+## Other rules
+- Counts are running totals through a day between the plan's first day and today. Today doesn't count toward the duration, since it isn't over.
+- The counts entered last are the ones that are judged. They're marked as a correction if their date isn't later than the last ones', or a total has gone down.
+- A verdict is still given, with a caution, if the plan was amended or was saved after its first day, if counts were corrected, or if earlier counts had already completed the original plan.
+- Differences are shown while the verdict is withheld, and are marked provisional.
+- Alternatives that tie for the highest rate are joint winners.
+- After an alternative is added, there's no winner until new counts include it.
+- `summary.txt` changes only when `w` is pressed, which replaces it.
+- If another window has saved meanwhile, a save or a summary is refused and that window's changes are loaded. What was typed stays, to be saved again.
+- A plan has 1 to 99 alternatives, percentages have two decimal places at most, and visitors go up to 10¹⁵. A comma is accepted only between the thousands of a whole number.
