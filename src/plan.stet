@@ -1,6 +1,7 @@
 // A plan, and the sample and duration that follow from it.
 import time { Date }
-import ./stats { Alternatives }
+import ./first_version
+import ./stats { Alternatives, max_alternatives }
 
 // This is above the sample of any plan, and small enough for a float to hold exactly.
 pub const max_visitors = 1_000_000_000_000_000
@@ -46,20 +47,27 @@ pub fn Plan.improved_rate(self) -> ExactPercent {
   ExactPercent.units(@install_rate.units * (whole + @improvement.units))
 }
 
-fn z_factor(alternatives: Alternatives) -> ZFactor {
+fn calculate_z_factor(alternatives: Alternatives) -> ZFactor {
   z = stats.critical_z(alternatives) + stats.power_z()
   scaled = (z * z * F64(factor_scale)).ceil().to_int() else panic("z scores are small")
   ZFactor.of(scaled) else panic("the factor is between 7 and 19")
 }
 
+// The build works these out, which lets a proof see their values.
+const z_factors: List<ZFactor> =
+  List.filled_by(max_alternatives, index => calculate_z_factor(index + 1))
+
+fn z_factor(alternatives: Alternatives) -> ZFactor { z_factors[alternatives - 1] }
+
 // The visitors that each page needs: z² × 2p(1 − p) / gap², where p is halfway between the current
 // rate and the improved one. After z² it's all whole numbers, so that the only rounding is upward.
-//
-// A saved plan holds only what was typed, so a change to this formula would move saved plans too.
 pub fn Plan.sample(self) -> Int {
   // It's the least whole number that isn't below the formula's answer.
   claim @is_enough(result) and not @is_enough(result - 1)
   claim result >= 1
+
+  // A plan that an earlier version saved keeps its sample.
+  claim result == first_version.sample(self)
 
   gap = i128(@install_rate.units * @improvement.units)
   both_rates = 2 * @install_rate.units * whole + gap
@@ -83,6 +91,9 @@ pub fn Plan.weeks(self) -> Int {
   claim result * 7 * @daily_visitors >= @sample() * (@alternatives + 1)
   claim (result - 1) * 7 * @daily_visitors < @sample() * (@alternatives + 1)
   claim result >= 1
+
+  // A plan that an earlier version saved keeps its weeks.
+  claim result == first_version.weeks(self)
 
   @total_sample().ceil_div(7 * @daily_visitors)
 }
