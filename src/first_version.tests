@@ -1,0 +1,68 @@
+// What the first version decided. Add to golden/, but don't change what's there to get a test to
+// pass, since people have folders like these.
+import csv
+import io
+import system { FakeDisk }
+import ./experiment { Experiment }
+import ./samples { counts_through, day, usual_plan }
+import ./storage
+import ./verdict { Verdict }
+
+with Fs, Disk, FileInfo, FileControl = FakeDisk.new()
+
+// The first version's build saved these.
+const planned: [u8] = embed "golden/planned.json"
+const won: [u8] = embed "golden/won.json"
+const amended: [u8] = embed "golden/amended.json"
+
+// Returns the sample, the weeks and the verdict of a folder that holds this file.
+fn reopen(contents: [u8]) -> (Int, Int, Verdict) {
+  io.make_folders("acme")
+  io.save("acme/experiment.json", contents)
+  experiment = storage.load("acme") else panic("the file wasn't found")
+  target = verdict.target(experiment)
+  (target.sample, target.weeks, verdict.decide(experiment))
+}
+
+test "the first version's folders open with the same sample, weeks and verdict" {
+  expect reopen(planned) == (56_823, 116, :withheld([:no_counts]))
+  expect reopen(won) == (4558, 2, :winners([2]))
+  expect reopen(amended) == (5851, 3, :withheld([:short_duration]))
+}
+
+// Where the verdict changes, when each alternative has `visitors`.
+data Edge {
+  alternatives: Int,
+  visitors: Int,
+  current_visitors: Int,  // the most that pass the split check
+  current_installs: Int,
+  losing_installs: Int,   // the most with which an alternative loses
+  winning_installs: Int,  // the fewest with which it wins
+}
+
+Edge is csv.Csv
+
+// These were found with Python's mpmath, from the published formulas and to 50 digits.
+const edges: Str = embed "golden/edges.csv"
+
+fn Edge.verdict(self, installs: Int, extra_visitors: Int = 0) -> Verdict {
+  plan = Plan { ..usual_plan(), install_rate: 50, improvement: 100, alternatives: @alternatives }
+  var pages = List.filled(plan.pages(), (@visitors, installs))
+  pages[0] = (@current_visitors + extra_visitors, @current_installs)
+  var experiment = Experiment.new(plan, day(0))
+  experiment.record(counts_through(7, pages))
+  verdict.decide(experiment)
+}
+
+test "for every number of alternatives, the verdict changes at the same install and visitor" {
+  rows = csv.decode<Edge>(edges, ',')
+  expect rows.map(edge => edge.alternatives) == List.filled_by(99, index => index + 1)
+  for edge in rows {
+    expect edge.verdict(edge.losing_installs) == :current_page_wins
+    expect edge.verdict(edge.losing_installs + 1) == :inconclusive
+    expect edge.verdict(edge.winning_installs - 1) == :inconclusive
+    expect edge.verdict(edge.winning_installs)
+      == :winners(List.filled_by(edge.alternatives, index => index + 1))
+    expect edge.verdict(edge.winning_installs, extra_visitors: 1) == :withheld([:uneven_split])
+  }
+}
