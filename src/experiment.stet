@@ -44,7 +44,12 @@ fn latest(original: Plan, amendments: [Amendment]) -> read Plan {
 }
 
 // The plan with all of its amendments.
-pub fn Experiment.plan(self) -> read Plan { latest(@original, @amendments) }
+pub fn Experiment.plan(self) -> read Plan {
+  claim result
+    == if @amendments.is_empty() { @original } else { @amendments[@amendments.size - 1].plan }
+
+  latest(@original, @amendments)
+}
 
 // Dropping a page that has counts would hide its traffic from the split check, and its comparison
 // from the allowance for several.

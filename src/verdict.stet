@@ -4,6 +4,7 @@ import ./counts { Counts, Tally }
 import ./difference { Difference }
 import ./experiment { Experiment }
 import ./plan { Plan }
+import ./rules
 
 // What the counts have to reach: `sample` visitors on every page, and `weeks` from `start`.
 pub data Target { sample: Int, weeks: Int, start: Date }
@@ -41,6 +42,20 @@ fn failed_checks(counts: Counts, needed: Target) -> List<Obstacle> {
 }
 
 pub fn obstacles(experiment: Experiment) -> List<Obstacle> {
+  claim result.is_empty() == rules.is_complete(experiment)
+
+  // Each reason is given just when it's true.
+  claim if experiment.history.last() is some(counts) {
+    not result.has(:no_counts)
+      and result.has(:uncounted_page) == (counts.tallies.size <= experiment.plan().alternatives)
+      and result.has(:short_sample)
+        == counts.tallies.any(tally => tally.visitors < rules.larger_sample(experiment))
+      and result.has(:short_duration) == not rules.has_duration(experiment, counts)
+      and result.has(:uneven_split) == not counts.has_even_split()
+  } else {
+    result == [:no_counts]
+  }
+
   counts = experiment.history.last() else return [:no_counts]
   var found = failed_checks(counts, target(experiment))
   if counts.tallies.size < experiment.plan().pages() { found.push(:uncounted_page) }
@@ -120,6 +135,10 @@ pub fn decide(experiment: Experiment) -> Verdict {
       result is not :withheld(_)
     }
   }
+
+  // An amended plan gets its verdict just when it has the larger sample and the longer duration.
+  claim (result is not :withheld(_)) == rules.is_complete(experiment)
+  claim if result is :withheld(reasons) { reasons == obstacles(experiment) }
 
   found = obstacles(experiment)
   if not found.is_empty() { return :withheld(found) }

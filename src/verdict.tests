@@ -54,6 +54,17 @@ test "an amendment can raise it" {
   expect verdict_once_amended(done, late) == :withheld([:short_duration])
 }
 
+test "an amended plan gets its winner after the longer duration from the later start" {
+  var experiment = experiment_through(7, second_wins)
+  late = Plan { ..usual_plan(), start: day(8), daily_visitors: 9000, alternatives: 3 }
+  experiment.change_plan(late, "", day(8))
+  pages = [(5020, 1500), (5020, 1500), (5020, 1500), (5020, 1700)]
+  experiment.record(counts_through(20, pages))
+  expect decide(experiment) == :withheld([:short_duration])
+  experiment.record(counts_through(21, pages))
+  expect decide(experiment) == :winners([3])
+}
+
 test "the counts that were entered last are the ones that are judged" {
   var experiment = experiment_through(14, second_wins)
   experiment.record(counts_through(12, second_wins))
