@@ -19,6 +19,8 @@ fn wilson_interval(rate: F64, visitors: Int, z: F64) -> (F64, F64) {
 // Newcombe's score interval, which unlike the usual one doesn't shrink to nothing when there are no
 // installs. Returns none if either page has had no visitors.
 pub fn between(current: Tally, alternative: Tally, comparisons: Alternatives) -> Difference? {
+  claim (result is none) == (current.visitors == 0 or alternative.visitors == 0)
+
   current_rate = try install_rate(current)
   rate = try install_rate(alternative)
   z = stats.critical_z(comparisons)

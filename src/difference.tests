@@ -30,6 +30,18 @@ test "an interval holds its estimate, and more comparisons never narrow it" (a: 
   expect wide.low <= narrow.low + float_error and narrow.high <= wide.high + float_error
 }
 
+// So the verdict's exact comparison of rates never overrules an interval that the client sees.
+test "rounding never puts a whole interval on the wrong side of zero" (
+  a: Tally,
+  other: Tally,
+  comparisons: Alternatives,
+) {
+  b = each(other, a, Tally { ..other, installs: 0 }, Tally { ..other, installs: other.visitors })
+  found = between(a, b, comparisons) else return
+  lead = i128(b.installs) * a.visitors - i128(a.installs) * b.visitors
+  expect (found.low <= 0.0 or lead > 0) and (found.high >= 0.0 or lead < 0)
+}
+
 // Each number of installs that isn't vanishingly rare, with its binomial probability.
 fn likely_installs(visitors: Int, rate: F64) -> List<(Int, F64)> {
   var outcomes = List<(Int, F64)>()

@@ -1,6 +1,7 @@
 // The terms in which claims state the rules in NOTES.md. They describe the saved experiment, and
 // call nothing in the verdict or the reports, so that a slip there can't change them too.
-import ./counts { Counts }
+import ./counts { Counts, Tally }
+import ./difference { Difference }
 import ./experiment { Experiment }
 
 pub spec fn larger_sample(experiment: Experiment) -> Int {
@@ -30,4 +31,39 @@ pub spec fn is_complete(experiment: Experiment) -> Bool {
     and has_sample(experiment, counts)
     and has_duration(experiment, counts)
     and counts.has_even_split()
+}
+
+// In exact arithmetic, a greater share of its visitors installed.
+pub spec fn outperforms(tally: Tally, other: Tally) -> Bool {
+  opaque
+  tally.installs * other.visitors > other.installs * tally.visitors
+}
+
+// An alternative's difference from the current page, allowing for every alternative that's counted.
+pub spec fn interval(counts: Counts, page: Int) -> Difference? {
+  if page < 1 or page >= counts.tallies.size { return none }
+  difference.between(counts.tallies[0], counts.tallies[page], counts.tallies.size - 1)
+}
+
+pub spec fn is_shown_better(counts: Counts, page: Int) -> Bool {
+  opaque
+  interval(counts, page) is some(found)
+    and found.low > 0.0
+    and outperforms(counts.tallies[page], counts.tallies[0])
+}
+
+pub spec fn are_all_shown_worse(counts: Counts) -> Bool {
+  every page in 1..counts.tallies.size {
+    interval(counts, page) is some(found)
+      and found.high < 0.0
+      and outperforms(counts.tallies[0], counts.tallies[page])
+  }
+}
+
+// It's shown to be better than the current page, and no other such page has a higher rate.
+pub spec fn is_winner(counts: Counts, page: Int) -> Bool {
+  is_shown_better(counts, page) and every rival in 1..counts.tallies.size {
+    not (is_shown_better(counts, rival)
+      and outperforms(counts.tallies[rival], counts.tallies[page]))
+  }
 }

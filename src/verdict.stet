@@ -78,34 +78,87 @@ pub fn against_current(counts: Counts, alternative: Int) -> Difference? {
   difference.between(counts.tallies[0], counts.tallies[alternative], counts.alternatives())
 }
 
-// The alternatives whose whole interval is above zero.
+// The alternatives whose whole interval is above zero. The rates are also compared exactly, so that
+// no slip in the floating point can let a page win without doing better.
 pub fn better_than_current(counts: Counts) -> List<Int> {
+  claim every page in result { 1 <= page < counts.tallies.size }
+  claim every page in 1..counts.tallies.size {
+    result.has(page) == rules.is_shown_better(counts, page)
+  }
+
   var better = List<Int>()
   for page in 1..counts.tallies.size {
-    if against_current(counts, page) is some(found) and found.low > 0.0 { better.push(page) }
+    if against_current(counts, page) is some(found)
+        and found.low > 0.0
+        and has_higher_rate(counts.tallies[page], counts.tallies[0]) {
+      better.push(page)
+    }
   }
 
   better
 }
 
 fn current_beats_all(counts: Counts) -> Bool {
+  claim result == rules.are_all_shown_worse(counts)
+
   every page in 1..counts.tallies.size {
-    against_current(counts, page) is some(found) and found.high < 0.0
+    against_current(counts, page) is some(found)
+      and found.high < 0.0
+      and has_higher_rate(counts.tallies[0], counts.tallies[page])
   }
 }
 
 fn has_higher_rate(a: Tally, b: Tally) -> Bool {
+  claim result == rules.outperforms(a, b)
+
   i128(a.installs) * b.visitors > i128(b.installs) * a.visitors
+}
+
+// Whether this is the verdict that the counts call for, once their plan is complete.
+pub spec fn Verdict.follows_from(self, counts: Counts) -> Bool {
+  is_any_better = any page in 1..counts.tallies.size { rules.is_shown_better(counts, page) }
+  match self {
+    :winners(pages) => not pages.is_empty()
+      and pages.all(page => 1 <= page < counts.tallies.size)
+      and every page in 1..counts.tallies.size { pages.has(page) == rules.is_winner(counts, page) }
+    :current_page_wins => not is_any_better and rules.are_all_shown_worse(counts)
+    :inconclusive => not is_any_better and not rules.are_all_shown_worse(counts)
+    :withheld(_) => false
+  }
+}
+
+// Among pages that have visitors, there's one that no other outperforms.
+spec fn best_of(counts: Counts, pages: [Int]) -> Int {
+  require not pages.is_empty()
+  require every page in pages {
+    counts.tallies.get(page) is some(tally) and tally.visitors > 0
+  }
+
+  claim pages.has(result)
+  claim every page in pages {
+    not rules.outperforms(counts.tallies[page], counts.tallies[result])
+  }
+
+  if pages.size == 1 { return pages[0] }
+  best = best_of(counts, pages[1..])
+  if rules.outperforms(counts.tallies[pages[0]], counts.tallies[best]) { pages[0] } else { best }
 }
 
 fn compare_pages(counts: Counts) -> Verdict {
   claim result is not :withheld(_)
+  claim result.follows_from(counts)
 
   better = better_than_current(counts)
+  prove every page in 1..counts.tallies.size {
+    if rules.is_shown_better(counts, page) { better.has(page) }
+  }
+
+  prove every page in better { rules.is_shown_better(counts, page) }
   if better.is_empty() {
     return if current_beats_all(counts) { :current_page_wins } else { :inconclusive }
   }
 
+  prove rules.is_winner(counts, best_of(counts, better))
   :winners(better.filter(page => {
     not better.any(rival => has_higher_rate(counts.tallies[rival], counts.tallies[page]))
   }))
@@ -139,6 +192,26 @@ pub fn decide(experiment: Experiment) -> Verdict {
   // An amended plan gets its verdict just when it has the larger sample and the longer duration.
   claim (result is not :withheld(_)) == rules.is_complete(experiment)
   claim if result is :withheld(reasons) { reasons == obstacles(experiment) }
+
+  // The winners are just the pages that the latest counts show to be best.
+  claim if rules.is_complete(experiment) {
+    experiment.history.last() is some(counts) and result.follows_from(counts)
+  }
+
+  // Nobody is told to switch to a page that did no better, or that the current page beat one that
+  // did as well.
+  claim if experiment.history.last() is some(counts) {
+    current = counts.tallies[0]
+    match result {
+      :winners(pages) => every page in pages {
+        counts.tallies.get(page) is some(winner) and rules.outperforms(winner, current)
+      }
+      :current_page_wins => every page in 1..counts.tallies.size {
+        rules.outperforms(current, counts.tallies[page])
+      }
+      :inconclusive | :withheld(_) => true
+    }
+  }
 
   found = obstacles(experiment)
   if not found.is_empty() { return :withheld(found) }

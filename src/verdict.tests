@@ -86,3 +86,11 @@ test "no page did better than a winner, and a narrow lead never wins" (installs:
     :withheld(_) => expect false
   }
 }
+
+test "rates are compared exactly, even where floats can't tell them apart" {
+  (most, half) = (1_000_000_000_000_000, 500_000_000_000_000)
+  expect compare_pages(counts_through(14, [(most, 0), (most - 1, most - 2), (most, most - 1)]))
+    == :winners([2])
+  expect compare_pages(counts_through(14, [(most, 0), (most - 2, half - 1), (most, half)]))
+    == :winners([1, 2])
+}
