@@ -9,6 +9,8 @@ pub type Tone = plain | good | caution | bad
 pub data Check { is_met: Bool, words: Text }
 
 pub fn Check.line(self) -> Text {
+  claim result.starts_with(if @is_met { "✓" } else { "✗" })
+
   if @is_met { "✓ {@words}" } else { "✗ {@words}" }
 }
 

@@ -4,6 +4,7 @@ import ./counts { Counts, split_threshold }
 import ./difference { Difference }
 import ./experiment { Experiment }
 import ./plan_report
+import ./report_rules
 import ./verdict { Obstacle }
 
 pub fn page_name(page: Int) -> Text {
@@ -42,6 +43,8 @@ fn announce(winners: [Int], counts: Counts) -> Text {
 }
 
 fn headline(experiment: Experiment) -> Block {
+  claim report_rules.is_headline(result, verdict.decide(experiment))
+
   match verdict.decide(experiment) {
     :withheld(obstacles) => :paragraph(
       "No winner can be declared. " + obstacles.map(obstacle => explain(obstacle)).join(" "),
@@ -63,6 +66,9 @@ fn headline(experiment: Experiment) -> Block {
 }
 
 fn checks(experiment: Experiment, counts: Counts) -> Block {
+  proved require experiment.history.last() == counts
+  claim report_rules.is_checklist(result, experiment, counts)
+
   target = verdict.target(experiment)
   obstacles = verdict.obstacles(experiment)
   fewest = if obstacles.has(:uncounted_page) { 0 } else { counts.fewest_visitors() }
@@ -77,7 +83,7 @@ fn checks(experiment: Experiment, counts: Counts) -> Block {
 
   :checklist([
     Check {
-      is_met: fewest >= target.sample,
+      is_met: not obstacles.has(:short_sample) and not obstacles.has(:uncounted_page),
       words: "Sample: {sample} visitors on the least visited page.",
     },
     Check {
@@ -124,6 +130,14 @@ fn comparison(counts: Counts) -> Block {
 
 // The first block is the verdict.
 pub fn section(experiment: Experiment) -> List<Block> {
+  claim result.first() is some(first)
+    and report_rules.is_headline(first, verdict.decide(experiment))
+  claim if experiment.history.last() is some(counts) {
+    result is [_, checklist, _, note]
+      and report_rules.is_checklist(checklist, experiment, counts)
+      and report_rules.is_note(note, experiment)
+  }
+
   var section: List<Block> = [headline(experiment)]
   counts = experiment.history.last() else {
     plan = experiment.original
