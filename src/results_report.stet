@@ -101,30 +101,35 @@ fn points(fraction: F64, places: Int) -> Text {
 
 // The estimate and its interval, with enough places to show two digits of the interval's width.
 fn difference_cells(found: Difference) -> List<Text> {
+  claim report_rules.shows_difference(result, found)
+
   var places = 2
   while (found.high - found.low) * F64(10).powi(places + 2) < 10.0 { places += 1 }
   [points(found.estimate, places), "{points(found.low, places)} to {points(found.high, places)}"]
 }
 
+fn page_row(counts: Counts, page: Int) -> List<Text> {
+  claim report_rules.is_row(result, counts, page)
+
+  tally = counts.tallies[page]
+  rate = difference.install_rate(tally).map(share => (share * 100.0).to_fixed(2) + "%") else "n/a"
+  row: List<Text> = [
+    page_name(page),
+    tally.visitors.with_commas(),
+    tally.installs.with_commas(),
+    rate,
+  ]
+  if page == 0 { return row }
+  row + (verdict.against_current(counts, page).map(difference_cells) else ["n/a", "n/a"])
+}
+
 fn comparison(counts: Counts) -> Block {
+  claim report_rules.is_comparison(result, counts)
+
   var rows: List<List<Text>> = [
     ["Page", "Visitors", "Installs", "Rate", "Difference", "95% interval"],
   ]
-  for page, tally in counts.tallies {
-    rate = difference.install_rate(tally).map(share => (share * 100.0).to_fixed(2) + "%") else "n/a"
-    var row: List<Text> = [
-      page_name(page),
-      tally.visitors.with_commas(),
-      tally.installs.with_commas(),
-      rate,
-    ]
-    if page > 0 {
-      row += verdict.against_current(counts, page).map(difference_cells) else ["n/a", "n/a"]
-    }
-
-    rows.push(row)
-  }
-
+  for page in 0..counts.tallies.size { rows.push(page_row(counts, page)) }
   :grid(rows)
 }
 
@@ -133,8 +138,9 @@ pub fn section(experiment: Experiment) -> List<Block> {
   claim result.first() is some(first)
     and report_rules.is_headline(first, verdict.decide(experiment))
   claim if experiment.history.last() is some(counts) {
-    result is [_, checklist, _, note]
+    result is [_, checklist, figures, note]
       and report_rules.is_checklist(checklist, experiment, counts)
+      and report_rules.is_comparison(figures, counts)
       and report_rules.is_note(note, experiment)
   }
 
