@@ -58,6 +58,13 @@ fn describe(amendment: Amendment, before: Plan) -> Text {
 }
 
 pub fn section(experiment: Experiment) -> List<Block> {
+  // Every amendment has its own paragraph, in order, below the original plan.
+  claim result.size == 2 + experiment.amendments.size and result[1] == side_by_side(experiment)
+  claim every index in 0..experiment.amendments.size {
+    result.get(2 + index) is some(:paragraph(words, _))
+      and words.starts_with("Amendment {index + 1}, ")
+  }
+
   var section: List<Block> = [
     :paragraph("The plan was saved on {experiment.saved}, before any counts were entered.", :plain),
     side_by_side(experiment),

@@ -44,6 +44,9 @@ fn announce(winners: [Int], counts: Counts) -> Text {
 
 fn headline(experiment: Experiment) -> Block {
   claim report_rules.is_headline(result, verdict.decide(experiment))
+  claim if verdict.decide(experiment) is :winners(pages) and pages.size > 1 {
+    result is :paragraph(words, _) and words.starts_with("Joint winners: {list_pages(pages)}. ")
+  }
 
   match verdict.decide(experiment) {
     :withheld(obstacles) => :paragraph(

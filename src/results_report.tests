@@ -46,6 +46,20 @@ test "the words for each ending" {
   expect final_report([1500, 1700, 1690]).contains("Alternative 2 also beat the current page")
 }
 
+test list_pages {
+  [7]        => "Alternative 7"
+  [2, 5]     => "Alternatives 2 and 5"
+  [1, 3, 12] => "Alternatives 1, 3 and 12"
+}
+
+test "an amended plan's checks give the larger sample, and the longer duration from the later start" {
+  var experiment = experiment_through(14, [(5000, 1500), (4990, 1520), (5010, 1700)])
+  amended = Plan { ..usual_plan(), improvement: 8, daily_visitors: 9000, start: day(8) }
+  experiment.change_plan(amended, "", day(15))
+  expect report(experiment).contains("✗ Sample: 4,990 of 7,085 visitors")
+  expect report(experiment).contains("✗ Duration: 7 of 14 full days (2027-03-08 to 2027-03-21).")
+}
+
 test "a narrow interval gets more places" {
   expect difference_cells(Difference { estimate: 0.00002, low: -0.00001, high: 0.00005 })
     == ["+0.0020", "-0.0010 to +0.0050"]

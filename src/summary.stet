@@ -23,6 +23,11 @@ fn is_correction(history: [Counts], index: Int) -> Bool {
 
 // The results, with whatever the client should know before relying on them just below the verdict.
 pub fn results(experiment: Experiment) -> List<Block> {
+  // It's the proved report, with nothing added but a caution.
+  spec report = results_report.section(experiment)
+  claim result == report
+    or (result.get(1) is some(:paragraph(_, :caution)) and result.without(1) == report)
+
   var cautions = List<Text>()
   if experiment.saved > experiment.original.start {
     cautions.push("The plan was saved on {experiment.saved}, after the experiment had begun.")
@@ -88,6 +93,12 @@ fn method() -> Text {
 }
 
 pub fn whole(experiment: Experiment) -> List<Block> {
+  // Under its title, it has the Results tab and then the Plan tab, just as they are on the screen.
+  claim not result.is_empty()
+    and (
+      results(experiment) + [Block.heading("Plan")] + plan_report.section(experiment)
+    ).is_prefix_of(result[1..])
+
   var heading = title(experiment)
   if experiment.history.last() is some(counts) { heading += ": results through {counts.through}" }
   var summary: List<Block> = [:heading(heading)]

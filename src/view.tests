@@ -88,6 +88,49 @@ test "the same counts win only once the last day is over" {
   expect storage.load("acme")?.history.size == 3
 }
 
+// The words on one line, without the border or the scroll bar.
+fn unwrapped(screen: Str) -> Text {
+  screen.replace("│", " ").replace("┃", " ").words().list().join(" ")
+}
+
+const endings: List<([Int; 3], Text)> = [
+  ([1200, 1200, 1700], "Winner: Alternative 2."),
+  ([1200, 1700, 1700], "Joint winners: Alternatives 1 and 2."),
+  ([1700, 1200, 1200], "Winner: the current page."),
+  ([1200, 1200, 1200], "No clear winner."),
+]
+
+test "the screen and the summary give the same verdict and ticks, on each side of each check" {
+  (has_sample, has_duration, is_even) = (each(true, false), each(true, false), each(true, false))
+  (installs, ending) = endings[each(0..4)]
+  current = if has_sample { 4558 } else { 4557 }
+  others = if is_even { 4558 } else { 5200 }
+  var user = User.returning(day(if has_duration { 15 } else { 14 }))
+  screen = user.press(
+    "c\r{current}\r{installs[0]}\r{others}\r{installs[1]}\r{others}\r{installs[2]}{save}w"
+  )
+
+  is_complete = has_sample and has_duration and is_even
+  for text in [screen, io.read_text("acme/summary.txt"), user.press(right.repeat(3))] {
+    for (_, words) in endings {
+      expect text.contains(words) == (is_complete and words == ending)
+    }
+
+    expect text.contains("No winner can be declared.") == not is_complete
+    for (name, is_met, reason) in [
+      ("Sample", has_sample, "planned sample hasn't"),
+      ("Duration", has_duration, "planned duration hasn't"),
+      ("Traffic split", is_even, "split is uneven"),
+    ] {
+      expect text.contains("✓ {name}:") == is_met and text.contains("✗ {name}:") == not is_met
+      expect unwrapped(text).contains(reason) == not is_met
+    }
+  }
+
+  expect screen.contains("provisional") == not is_complete
+  expect io.read_text("acme/summary.txt").contains("provisional") == not is_complete
+}
+
 test "counts that can't be right are refused, at the field that's wrong" {
   var user = User.returning(day(8))
   mistakes: List<(Text, Text)> = [
