@@ -57,6 +57,11 @@ fn App.try_writing(
 
 // Saves the experiment and opens its results. If that fails, the form stays open as it was typed.
 fn App.commit(edit self, changed: Experiment, message: Str) {
+  // The change is saved, or else the user is told that it wasn't.
+  claim storage.save(changed: changed) called
+  claim storage.save(changed: changed) returned _
+    or (@notice is some(notice) and notice.tone == :bad)
+
   seen = @experiment
   if not @try_writing(folder => storage.save(folder, seen, changed)) { return }
   @experiment = changed

@@ -10,8 +10,16 @@ import time { Date }
 import zone { Zone }
 import extra/term_ui as ui
 import ./app { App }
+import ./rules
 import ./storage
 import ./view
+
+// Whatever is pressed, each save keeps all that the experiment it replaces has recorded.
+claim before storage.save(_, seen, changed) {
+  if seen is some(was) { rules.is_kept(was, changed) }
+}
+
+claim never uses files except [files.read, storage.save, storage.write_summary]
 
 // Plans a comparison of app store pages, and holds its results to that plan.
 data Options {

@@ -67,3 +67,10 @@ pub spec fn is_winner(counts: Counts, page: Int) -> Bool {
       and outperforms(counts.tallies[rival], counts.tallies[page]))
   }
 }
+
+// Nothing that was entered is altered or removed, and nor is a plan that has results.
+pub spec fn is_kept(was: Experiment, now: Experiment) -> Bool {
+  was.history.is_prefix_of(now.history)
+    and was.amendments.is_prefix_of(now.amendments)
+    and (was.history.is_empty() or (now.original == was.original and now.saved == was.saved))
+}

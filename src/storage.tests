@@ -18,6 +18,14 @@ test "an experiment is saved in a new folder, and a save can be repeated" {
   expect load("acme") == first_week()
 }
 
+test "any experiment loads as it was saved, and its summary leaves it alone" (
+  experiment: Experiment,
+) {
+  save("acme", none, experiment)
+  write_summary("acme", experiment)
+  expect load("acme") == experiment
+}
+
 test "a window that's out of date can neither save nor write a summary" {
   save("acme", none, continued_to(8))
   expect save("acme", each(none, some(first_week())), continued_to(9)) fails ChangedElsewhere { .. }

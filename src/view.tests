@@ -182,6 +182,16 @@ test "an edit becomes an amendment if another window enters counts first" {
   expect storage.load("acme")?.original == usual_plan()
 }
 
+test "a window that opened on an empty folder can't replace an experiment that has counts" {
+  var latecomer = User.new(day(8)), counter = User.returning(day(8))
+  _ = counter.press("c\r{winning_counts}")
+  expect latecomer.press("Icons\r500\r30\r10\r2{save}").contains("another window")
+  expect storage.load("acme") == counter.app.experiment
+  expect latecomer.press(save).contains("The amendment is saved.")
+  saved = storage.load("acme") else panic("it was saved")
+  expect saved.original == usual_plan() and saved.history == counter.app.saved().history
+}
+
 test "the form for counts gains a page that another window has added" {
   var counter = User.returning(day(8)), editor = User.new(day(8))
   _ = editor.press("p\r\r\r\r{clear}3{save}")
