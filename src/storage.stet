@@ -7,6 +7,9 @@ import ./summary
 pub const experiment_file = "experiment.json"
 pub const summary_file = "summary.txt"
 
+// How long to wait while another window is writing the same file.
+const time_to_wait = 5s
+
 // Another run of the program has saved `latest` since this one read the folder.
 pub data ChangedElsewhere { latest: Experiment }
 
@@ -30,7 +33,7 @@ pub fn save(folder: Path, seen: Experiment?, changed: Experiment) {
   claim if succeeds { io.update returned _ }
 
   io.make_folders(folder)
-  io.update("{folder}/{experiment_file}", wait: 5s, contents => {
+  io.update("{folder}/{experiment_file}", wait: time_to_wait, contents => {
     // The file is replaced just when it's missing, or holds `seen` or `changed`.
     claim if succeeds { result == encode(changed) }
     claim succeeds
@@ -53,13 +56,22 @@ pub fn save(folder: Path, seen: Experiment?, changed: Experiment) {
 
 fn summary_path(folder: Path) -> Path { "{folder}/{summary_file}" }
 
-// It checks `seen` first, since a window that's out of date could name a winner that was withdrawn.
+// It checks `seen`, since a window that's out of date could name a winner that was withdrawn. It
+// does so during its turn at the file, so that a newer summary can't come between the check and the
+// write.
 pub fn write_summary(folder: Path, seen: Experiment) {
-  claim never uses files except [files.read, io.save]
-  claim before io.save(path, text, _) {
-    path == summary_path(folder) and text == summary.to_text(seen).bytes
-  }
+  claim never uses files except [files.read, io.update]
+  claim io.update.calls.size <= 1
+  claim before io.update(path, _, _, _) { path == summary_path(folder) }
 
-  if load(folder) is some(latest) and latest != seen { fail ChangedElsewhere { latest } }
-  io.save(summary_path(folder), summary.to_text(seen))
+  io.update(summary_path(folder), wait: time_to_wait, _ => {
+    claim if succeeds {
+      result == summary.to_text(seen).bytes
+        and last load returned found
+        and (found is none or found == seen)
+    }
+
+    if load(folder) is some(latest) and latest != seen { fail ChangedElsewhere { latest } }
+    summary.to_text(seen).into_bytes()
+  })
 }

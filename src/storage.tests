@@ -44,6 +44,25 @@ test "of several saves at once, one is kept and the others are refused" {
   expect kept.size == 1 and load("acme") == continued_to(kept[0])
 }
 
+test "a slow summary never brings back a winner that a later summary has withdrawn" {
+  won = experiment_through(14, second_wins)
+  var corrected = copy won
+  corrected.record(counts_through(13, second_wins))
+  save("acme", none, won)
+  simulate(only: [], () => {
+    _ = tasks.map([false, true], corrects => {
+      if corrects {
+        save("acme", won, corrected)
+        write_summary("acme", corrected)
+      } else {
+        write_summary("acme", won) catch ChangedElsewhere(_) {}
+      }
+    })
+  })
+
+  expect io.read_text("acme/summary.txt") == summary.to_text(corrected)
+}
+
 test "a power cut leaves the old experiment or the new, and the new if the save had finished" {
   save("acme", none, first_week())
   Disk.power_loss_after = each(0..12)
