@@ -41,6 +41,17 @@ fn date_problem(message: Str) -> Problem { Problem { field: through_field, messa
 // Fails with the first field that's wrong.
 pub fn CountsForm.to_counts(self, start: Date, today: Date) -> Counts {
   claim if succeeds { result.entered == today }
+  claim if succeeds {
+    Date.parse(@through.trim()) == result.through and start <= result.through
+  }
+
+  // Each page gets the numbers that were typed in its own row.
+  claim if succeeds {
+    result.tallies.size == @rows.size and every page, tally in result.tallies {
+      fields.whole_number(@rows[page].visitors, 0, max_visitors) == tally.visitors
+        and fields.whole_number(@rows[page].installs, 0, tally.visitors) == tally.installs
+    }
+  }
 
   through = Date.parse(@through.trim()) else fail date_problem("Enter the last day as YYYY-MM-DD.")
   if through < start {

@@ -10,6 +10,7 @@ import time { Date }
 import zone { Zone }
 import extra/term_ui as ui
 import ./app { App }
+import ./experiment { Experiment }
 import ./rules
 import ./storage
 import ./view
@@ -20,6 +21,9 @@ claim before storage.save(_, seen, changed) {
 }
 
 claim never uses files except [files.read, storage.save, storage.write_summary]
+
+// Counts are dated by the clock, so nothing that's typed can make the last day be over.
+claim before Experiment.record(_, counts) { today returned counts.entered }
 
 // Plans a comparison of app store pages, and holds its results to that plan.
 data Options {

@@ -1,7 +1,9 @@
 // These tests run the real main on a fake terminal. Time is simulated, so waiting takes no time.
 import sockets { FakeSignals }
 import system { FakeDisk, FakeEnv, FakeLog, FakeStdin, FakeStdout }
+import tasks
 import unix { FakeTerminal }
+import ./samples { day, usual_plan }
 
 with Env = FakeEnv { vars: Map(), arguments: ["acme"] },
   Fs, Disk, FileInfo, FileControl = FakeDisk.new(),
@@ -18,6 +20,19 @@ test "a plan is saved, q quits, and the terminal is put back" {
   Stdin.after(2s, "q")
   expect main() == 0 and Terminal.mode is :normal
   expect storage.load("acme")?.original.sample() == 4558
+}
+
+test "a window that's left open gives its winner only after local midnight on the last day" {
+  run_as_written()
+  storage.save("acme", none, Experiment.new(usual_plan(), day(1)))
+  _ = tasks.sleep(24h * 13 + 14h + 58m)  // from 09:00 on day 1 to 23:58 on day 14, in UTC
+  keys = "c\x152027-03-14\r5000\r1500\r5000\r1520\r5000\r1700\x13w"
+  (pause, zone_rule, is_over) = each((1m, "UTC", false), (3m, "UTC", true), (3m, "EST5", false))
+  Env.vars["TZ"] = zone_rule
+  Stdin.after(pause, keys)
+  Stdin.after(pause + 1s, "q")
+  expect main() == 0
+  expect io.read_text("acme/summary.txt").contains("Winner: Alternative 2.") == is_over
 }
 
 test "Ctrl-C isn't a success" {
