@@ -14,6 +14,7 @@
 5. No amendment gets me a winner sooner than the original plan allowed.
 6. A winner is a page that the counts show to be better, allowing for how many alternatives I tried.
 7. Counts and amendments that I've saved are never lost.
+8. A folder that I've saved has the same sample, weeks and verdict when a later version opens it.
 
 ## Other rules
 - Counts are running totals through a day between the plan's first day and today. Today doesn't count toward the duration, since it isn't over.

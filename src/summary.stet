@@ -93,7 +93,7 @@ fn method() -> Text {
 }
 
 pub fn whole(experiment: Experiment) -> List<Block> {
-  // Under its title, it has the Results tab and then the Plan tab, just as they are on the screen.
+  // Under its title come the results and then the plan, with nothing left out or changed.
   claim not result.is_empty()
     and (
       results(experiment) + [Block.heading("Plan")] + plan_report.section(experiment)
