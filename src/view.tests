@@ -168,6 +168,23 @@ test "a plan is replaced until it has counts, and amended after" {
   expect plan_tab.contains("featured") and storage.load("acme")?.amendments.size == 1
 }
 
+fn move_first_day(to: Date) -> Text { "p\r\r\r\r\r{clear}{to}{save}" }
+
+test "one day's counts don't win when the first day is moved back" {
+  var user = User.returning(day(15))
+  _ = user.press("c\r9\r1\r9\r1\r9\r1{save}" + move_first_day(day(14)))
+  expect user.press("c").contains("totals since 2027-03-14")
+  expect user.press("\r{winning_counts}").contains("✗ Duration: 1 of 14")
+  screen = user.press(move_first_day(day(1)))
+  expect screen.contains("No winner can be declared.") and screen.contains("✗ Duration")
+}
+
+test "an earlier first day doesn't let visitors from before the plan fill its sample" {
+  var user = User.returning(day(15))
+  _ = user.press("c\r9\r1\r9\r1\r9\r1{save}" + move_first_day(day(-20)))
+  expect user.press("c").contains("totals since 2027-03-01")
+}
+
 test "an alternative that has counts can't be dropped" {
   var user = User.returning(day(8))
   expect user.press("c\r{winning_counts}p\r\r\r\r{clear}1{save}").contains("can't be dropped")
