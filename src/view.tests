@@ -185,6 +185,40 @@ test "an earlier first day doesn't let visitors from before the plan fill its sa
   expect user.press("c").contains("totals since 2027-03-01")
 }
 
+type Week = Int where -1 <= it <= 4
+type Step = start_after(Week) | count_through(Week)
+
+test "however the first day moves, a winner is just for two weeks' totals from the later one" (
+  steps: [Step; 6],
+) {
+  var user = User.returning(day(40))
+  _ = user.press("c{clear}{day(7)}\r{winning_counts}")
+  var first_day = 1, counted_from = 1, counted_through = 7
+  for step in steps {
+    match step {
+      :start_after(week) => {
+        _ = user.press(move_first_day(day(7 * week + 1)))
+        first_day = max(1, 7 * week + 1)
+      }
+      :count_through(week) => {
+        expect user.press("c").contains("totals since {day(first_day)}")
+        screen = user.press("{clear}{day(7 * week)}\r{winning_counts}")
+        if 7 * week < first_day {
+          expect screen.contains("Not saved.")
+          _ = user.press(escape)
+        } else {
+          (counted_from, counted_through) = (first_day, 7 * week)
+        }
+      }
+    }
+
+    is_complete = counted_from == first_day and counted_through - counted_from + 1 >= 14
+    results = user.press("")
+    expect results.contains("Winner") == is_complete
+    expect results.contains("✓ Duration") == is_complete
+  }
+}
+
 test "an alternative that has counts can't be dropped" {
   var user = User.returning(day(8))
   expect user.press("c\r{winning_counts}p\r\r\r\r{clear}1{save}").contains("can't be dropped")
