@@ -17,12 +17,12 @@
 8. A folder that I've saved has the same sample, weeks and verdict when a later version opens it.
 
 ## Other rules
-- Counts are running totals through a day between the plan's first day and today. Today doesn't count toward the duration, since it isn't over.
-- The counts entered last are the ones that are judged. They're marked as a correction if their date isn't later than the last ones', or a total has gone down.
+- Counts are running totals from the first day, through a day between that and today. If it's amended, the first day is the later of the original and the amended one. Today doesn't count toward the duration, since it isn't over.
+- The counts entered last are the ones that are judged. They're marked as a correction if their date isn't later than the last ones', or a total has gone down. Totals from a new first day are marked as that instead.
 - A verdict is still given, with a caution, if the plan was amended or was saved after its first day, if counts were corrected, or if earlier counts had already completed the original plan.
 - Differences are shown while the verdict is withheld, and are marked provisional.
 - Alternatives that tie for the highest rate are joint winners.
-- After an alternative is added, there's no winner until new counts include it.
+- After an alternative is added, there's no winner until new counts include it. After the first day moves, there's none until there are totals from that day.
 - `summary.txt` changes only when `w` is pressed, which replaces it.
-- If another window has saved meanwhile, a save or a summary is refused and that window's changes are loaded. What was typed stays, to be saved again.
+- If another window has saved meanwhile, a save or a summary is refused and that window's changes are loaded. What was typed stays, to be saved again, except for totals whose first day has moved.
 - A plan has 1 to 99 alternatives, percentages have two decimal places at most, and visitors go up to 10¹⁵. A comma is accepted only between the thousands of a whole number.

@@ -43,7 +43,7 @@ fn App.try_writing(
       json.Error(problem) => "{storage.experiment_file} is damaged: {problem}"
       storage.ChangedElsewhere(change) => {
         @experiment = change.latest
-        if edit @screen is :counting(form) { form.fit(change.latest.plan()) }
+        if edit @screen is :counting(form) { form.fit(change.latest) }
         "another window changed this experiment. Its changes are now loaded, so check them and try again."
       }
     }
@@ -95,12 +95,12 @@ pub fn App.save_plan(edit self, form: PlanForm, today: Date) {
 }
 
 pub fn App.begin_counts(edit self, today: Date) {
-  @screen = :counting(CountsForm.blank(@saved().plan(), today))
+  @screen = :counting(CountsForm.blank(@saved(), today))
 }
 
 pub fn App.save_counts(edit self, form: CountsForm, today: Date) {
   var changed = copy @saved()
-  changed.record(form.to_counts(changed.plan().start, today))
+  changed.record(form.to_counts(today))
   @commit(changed, "The counts are saved. Press w to write the summary.")
 }
 

@@ -13,7 +13,7 @@ pub fn show(edit form: CountsForm, experiment: Experiment) -> FormOutcome {
 
   var outcome = FormOutcome.editing
   ui.panel("Enter counts", height: :fill, gap: 1, padding: (1, 0), () => {
-    ui.text("Enter each page's totals since {experiment.plan().start}. They replace the last ones.")
+    ui.text("Enter each page's totals since {form.since}. They replace the last ones.")
     ui.scroll("counts form", takes_focus: false, () => ui.column(gap: 1, () => {
       ui.row(gap: 1, () => {
         widgets.field_label("Last day counted", ui.has_focus(through_field))

@@ -4,8 +4,15 @@ import time { Date }
 import ./counts { Counts }
 import ./plan { Plan }
 
-// `plan` is the whole plan, as it stood after the change.
-pub data Amendment { made: Date, reason: Text, plan: Plan }
+pub data Amendment {
+  made: Date,
+  reason: Text,
+  plan: Plan,  // the whole plan, as it stood after the change
+
+  // How many sets of counts had been entered. The first version didn't save this, and judged counts
+  // as though they came after every amendment, so 0 keeps its folders' verdicts.
+  counts_before: Size = 0,
+}
 
 pub type Experiment {
   pub readonly original: Plan,
@@ -31,6 +38,11 @@ pub type Experiment {
     (old @amendments).is_prefix_of(@amendments) and (old @history).is_prefix_of(@history)
   }
 
+  // Nothing that comes later changes which days a set of counts covers.
+  claim every method {
+    every index in 0..(old @history).size { @counted_from(index) == (old self).counted_from(index) }
+  }
+
 pub Experiment is Json { is_saved = true }
 
 pub fn Experiment.new(plan: Plan, today: Date) -> Experiment {
@@ -51,6 +63,21 @@ pub fn Experiment.plan(self) -> read Plan {
   latest(@original, @amendments)
 }
 
+// An amendment can put off the first day, but can't bring in traffic from before the original one.
+fn later_start(original: Plan, amended: Plan) -> Date {
+  if time.days_between(original.start, amended.start) > 0 { amended.start } else { original.start }
+}
+
+// The day from which totals now have to run.
+pub fn Experiment.first_day(self) -> Date { later_start(@original, @plan()) }
+
+// The day from which the totals in `history[index]` run.
+pub fn Experiment.counted_from(self, index: Int) -> Date {
+  in_force = @amendments.last_where(amendment => amendment.counts_before <= index)
+    else return @original.start
+  later_start(@original, in_force.plan)
+}
+
 // Dropping a page that has counts would hide its traffic from the split check, and its comparison
 // from the allowance for several.
 pub data DropsAlternative {}
@@ -60,13 +87,14 @@ pub fn Experiment.change_plan(edit self, plan: Plan, reason: Str, today: Date) {
   claim fails == @history.any(counts => counts.tallies.size > plan.alternatives + 1)
   claim if fails { self == old self } else { @plan() == plan }
   claim if succeeds and not @history.is_empty() and plan != (old self).plan() {
-    @amendments == old @amendments + [Amendment { made: today, reason, plan }]
+    @amendments
+      == old @amendments + [Amendment { made: today, reason, plan, counts_before: @history.size }]
   }
 
   if @history.any(counts => counts.alternatives() > plan.alternatives) { fail DropsAlternative {} }
   if plan == @plan() { return }
   if @has_results() {
-    @amendments.push(Amendment { made: today, reason, plan })
+    @amendments.push(Amendment { made: today, reason, plan, counts_before: @history.size })
   } else {
     @original = plan
     @saved = today
@@ -78,6 +106,13 @@ pub fn Experiment.record(edit self, counts: Counts) {
   require counts.tallies.size == @plan().pages()
 
   claim @history == old @history + [counts]
+  claim @original == old @original and @saved == old @saved and @amendments == old @amendments
+
+  // They run from the day that was asked for, unless the file was edited to put an amendment after
+  // counts that it doesn't have.
+  claim if @amendments.all(amendment => amendment.counts_before <= (old @history).size) {
+    @counted_from(@history.size - 1) == (old self).first_day()
+  }
 
   @history.push(counts)
 }

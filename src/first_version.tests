@@ -14,6 +14,7 @@ with Fs, Disk, FileInfo, FileControl = FakeDisk.new()
 const planned: [u8] = embed "golden/planned.json"
 const won: [u8] = embed "golden/won.json"
 const amended: [u8] = embed "golden/amended.json"
+const restarted: [u8] = embed "golden/restarted.json"
 
 // Returns the sample, the weeks and the verdict of a folder that holds this file.
 fn reopen(contents: [u8]) -> (Int, Int, Verdict) {
@@ -28,6 +29,15 @@ test "the first version's folders open with the same sample, weeks and verdict" 
   expect reopen(planned) == (56_823, 116, :withheld([:no_counts]))
   expect reopen(won) == (4558, 2, :winners([2]))
   expect reopen(amended) == (5851, 3, :withheld([:short_duration]))
+}
+
+test "a folder whose first day had moved keeps its winner, until it's moved again" {
+  expect reopen(restarted) == (4558, 2, :winners([2]))
+  var experiment = storage.load("acme") else panic("the file wasn't found")
+  expect verdict.overran_from(experiment) == experiment.history[0].through
+
+  experiment.change_plan(experiment.original, "", day(1))
+  expect verdict.decide(experiment) == :withheld([:moved_start])
 }
 
 // Where the verdict changes, when each alternative has `visitors`.

@@ -14,6 +14,7 @@ pub fn page_name(page: Int) -> Text {
 table explain(obstacle: Obstacle) -> Str {
   :no_counts      => "No counts have been entered."
   :uncounted_page => "An alternative that was added has no counts."
+  :moved_start    => "The first day was changed after these counts were entered, so new totals are needed."
   :uneven_split   => "The traffic split is uneven, so these results can't be trusted. Check how visitors were assigned and counted."
   :short_sample   => "The planned sample hasn't been reached."
   :short_duration => "The planned duration hasn't been reached."
@@ -75,7 +76,8 @@ fn checks(experiment: Experiment, counts: Counts) -> Block {
   target = verdict.target(experiment)
   obstacles = verdict.obstacles(experiment)
   fewest = if obstacles.has(:uncounted_page) { 0 } else { counts.fewest_visitors() }
-  days = "{counts.full_days(target.start).with_commas()} of {target.days().with_commas()}"
+  full_days = if obstacles.has(:moved_start) { 0 } else { counts.full_days(target.start) }
+  days = "{full_days.with_commas()} of {target.days().with_commas()}"
   dates = "{target.start} to {plan_report.last_day(target.start, target.weeks)}"
   sample = "{fewest.with_commas()} of {target.sample.with_commas()}"
   split: Text = if counts.has_even_split() {
@@ -90,7 +92,7 @@ fn checks(experiment: Experiment, counts: Counts) -> Block {
       words: "Sample: {sample} visitors on the least visited page.",
     },
     Check {
-      is_met: not obstacles.has(:short_duration),
+      is_met: not obstacles.has(:short_duration) and not obstacles.has(:moved_start),
       words: "Duration: {days} full days ({dates}).",
     },
     Check { is_met: counts.has_even_split(), words: "Traffic split: {split}." },

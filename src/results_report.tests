@@ -56,6 +56,10 @@ test "an amended plan's checks give the larger sample, and the longer duration f
   var experiment = experiment_through(14, [(5000, 1500), (4990, 1520), (5010, 1700)])
   amended = Plan { ..usual_plan(), improvement: 8, daily_visitors: 9000, start: day(8) }
   experiment.change_plan(amended, "", day(15))
+  expect report(experiment).contains("✗ Duration: 0 of 14")
+  expect report(experiment).contains("The first day was changed")
+
+  experiment.record(experiment.history[0])
   expect report(experiment).contains("✗ Sample: 4,990 of 7,085 visitors")
   expect report(experiment).contains("✗ Duration: 7 of 14 full days (2027-03-08 to 2027-03-21).")
 }

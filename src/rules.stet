@@ -18,11 +18,23 @@ pub spec fn has_sample(experiment: Experiment, counts: Counts) -> Bool {
     and every tally in counts.tallies { tally.visitors >= larger_sample(experiment) }
 }
 
-// The longer duration, from the later start, is counted and was over when the counts were entered.
-pub spec fn has_duration(experiment: Experiment, counts: Counts) -> Bool {
-  first_day = max(experiment.original.start.day_number(), experiment.plan().start.day_number())
-  last_day = first_day + 7 * longer_weeks(experiment) - 1
+pub spec fn first_day(experiment: Experiment) -> Int {
+  max(experiment.original.start.day_number(), experiment.plan().start.day_number())
+}
+
+// The latest totals run from the later start.
+pub spec fn is_counted_from_first_day(experiment: Experiment) -> Bool {
+  experiment.counted_from(experiment.history.size - 1).day_number() == first_day(experiment)
+}
+
+// The longer duration's last day is counted, and was over when the counts were entered.
+pub spec fn reaches_last_day(experiment: Experiment, counts: Counts) -> Bool {
+  last_day = first_day(experiment) + 7 * longer_weeks(experiment) - 1
   counts.through.day_number() >= last_day and counts.entered.day_number() > last_day
+}
+
+pub spec fn has_duration(experiment: Experiment, counts: Counts) -> Bool {
+  is_counted_from_first_day(experiment) and reaches_last_day(experiment, counts)
 }
 
 // The counts that were entered last pass all three checks.

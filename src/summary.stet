@@ -1,6 +1,6 @@
 // The summary for the client, and the parts of it that the results page shows by themselves.
 import ./blocks { Block }
-import ./counts { Counts, split_threshold }
+import ./counts { split_threshold }
 import ./experiment { Experiment }
 import ./plan_report
 import ./results_report
@@ -11,10 +11,15 @@ pub fn title(experiment: Experiment) -> Text {
   if name.is_empty() { "App store page comparison" } else { name }
 }
 
+// Whether these totals run from another day than those before, since the first day was amended.
+fn is_restart(experiment: Experiment, index: Size) -> Bool {
+  index > 0 and experiment.counted_from(index) != experiment.counted_from(index - 1)
+}
+
 // Running totals only grow, so counts that don't follow on from those before are a correction.
-fn is_correction(history: [Counts], index: Int) -> Bool {
-  if index == 0 { return false }
-  (before, after) = (history[index - 1], history[index])
+fn is_correction(experiment: Experiment, index: Size) -> Bool {
+  if index == 0 or is_restart(experiment, index) { return false }
+  (before, after) = (experiment.history[index - 1], experiment.history[index])
   after.through <= before.through or any page, earlier in before.tallies {
     after.tallies.get(page) is some(later)
       and (later.visitors < earlier.visitors or later.installs < earlier.installs)
@@ -40,7 +45,7 @@ pub fn results(experiment: Experiment) -> List<Block> {
     )
   }
 
-  if any index in 0..experiment.history.size { is_correction(experiment.history, index) } {
+  if any index in 0..experiment.history.size { is_correction(experiment, index) } {
     cautions.push("Some counts were corrected. The earlier ones are still listed under Counts.")
   }
 
@@ -63,8 +68,10 @@ pub fn history(experiment: Experiment) -> List<Block> {
   for index, counts in reverse experiment.history {
     dates = "Through {counts.through}, entered on {counts.entered}"
     section.push(
-      if is_correction(experiment.history, index) {
+      if is_correction(experiment, index) {
         :paragraph("{dates} as a correction:", :caution)
+      } else if is_restart(experiment, index) {
+        :paragraph("{dates} as new totals since {experiment.counted_from(index)}:", :caution)
       } else {
         :paragraph("{dates}:", :plain)
       }

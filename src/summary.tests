@@ -35,6 +35,19 @@ test "the client is told if the winner came from running past the plan's end" {
   expect to_text(experiment).contains("The counts through 2027-03-14 had already completed")
 }
 
+test "totals from a new first day aren't a correction, and their days count from there" {
+  var experiment = experiment_through(7, second_wins)
+  experiment.change_plan(Plan { ..usual_plan(), start: day(8) }, "", day(8))
+  experiment.record(counts_through(15, no_difference))
+  experiment.record(counts_through(21, second_wins))
+  text = to_text(experiment)
+  expect text.contains("entered on 2027-03-16 as new totals since 2027-03-08:")
+  expect not text.contains("correct") and not text.contains("already completed")
+
+  experiment.record(counts_through(22, second_wins))
+  expect verdict.overran_from(experiment) == day(21)
+}
+
 test "any experiment has a summary" (experiment: Experiment) {
   expect to_text(experiment).ends_with("0.001.\n")
 }

@@ -9,7 +9,13 @@ import ./rules
 // What the counts have to reach: `sample` visitors on every page, and `weeks` from `start`.
 pub data Target { sample: Int, weeks: Int, start: Date }
 
-pub type Obstacle = no_counts | uncounted_page | uneven_split | short_sample | short_duration
+pub type Obstacle =
+  | no_counts
+  | uncounted_page
+  | moved_start
+  | uneven_split
+  | short_sample
+  | short_duration
 
 pub type Verdict =
   | withheld(List<Obstacle>)
@@ -23,11 +29,7 @@ pub fn target(experiment: Experiment) -> Target {
   Target {
     sample: max(original.sample(), amended.sample()),
     weeks: max(original.weeks(), amended.weeks()),
-    start: if time.days_between(original.start, amended.start) > 0 {
-      amended.start
-    } else {
-      original.start
-    },
+    start: experiment.first_day(),
   }
 }
 
@@ -50,7 +52,8 @@ pub fn obstacles(experiment: Experiment) -> List<Obstacle> {
       and result.has(:uncounted_page) == (counts.tallies.size <= experiment.plan().alternatives)
       and result.has(:short_sample)
         == counts.tallies.any(tally => tally.visitors < rules.larger_sample(experiment))
-      and result.has(:short_duration) == not rules.has_duration(experiment, counts)
+      and result.has(:moved_start) == not rules.is_counted_from_first_day(experiment)
+      and result.has(:short_duration) == not rules.reaches_last_day(experiment, counts)
       and result.has(:uneven_split) == not counts.has_even_split()
   } else {
     result == [:no_counts]
@@ -59,6 +62,10 @@ pub fn obstacles(experiment: Experiment) -> List<Obstacle> {
   counts = experiment.history.last() else return [:no_counts]
   var found = failed_checks(counts, target(experiment))
   if counts.tallies.size < experiment.plan().pages() { found.push(:uncounted_page) }
+  if experiment.counted_from(experiment.history.size - 1) != experiment.first_day() {
+    found.push(:moved_start)
+  }
+
   found
 }
 
@@ -66,12 +73,18 @@ pub fn obstacles(experiment: Experiment) -> List<Obstacle> {
 pub fn overran_from(experiment: Experiment) -> Date? {
   latest = try experiment.history.last()
   plan = experiment.original
-  needed = Target { sample: plan.sample(), weeks: plan.weeks(), start: plan.start }
-  complete = experiment.history.first_where(counts => {
-    counts.through < latest.through and failed_checks(counts, needed).is_empty()
-  })
+  for index, counts in experiment.history {
+    // The first counts always ran from the original start, though the first version's folders
+    // don't say so.
+    from = experiment.counted_from(index)
+    start = if from == experiment.counted_from(0) { plan.start } else { from }
+    needed = Target { sample: plan.sample(), weeks: plan.weeks(), start }
+    if counts.through < latest.through and failed_checks(counts, needed).is_empty() {
+      return counts.through
+    }
+  }
 
-  complete?.through
+  none
 }
 
 pub fn against_current(counts: Counts, alternative: Int) -> Difference? {
@@ -180,6 +193,13 @@ pub fn decide(experiment: Experiment) -> Verdict {
       and fulfills(counts, experiment.original)
       and fulfills(counts, experiment.plan())
       and counts.has_even_split()
+  }
+
+  // A verdict never rests on traffic from before the original plan, or on fewer days than it asked.
+  claim if result is not :withheld(_) and experiment.history.last() is some(counts) {
+    from = experiment.counted_from(experiment.history.size - 1).day_number()
+    from >= experiment.original.start.day_number()
+      and counts.through.day_number() - from + 1 >= 7 * experiment.original.weeks()
   }
 
   // Nothing else holds up the verdict on a plan that wasn't amended.

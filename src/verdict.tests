@@ -51,7 +51,7 @@ test "an amendment can raise it" {
 
   // Both plans end on day 14, but the experiment would have run for only one of its two weeks.
   late = Plan { ..usual_plan(), start: day(8), daily_visitors: 9000 }
-  expect verdict_once_amended(done, late) == :withheld([:short_duration])
+  expect verdict_once_amended(done, late) == :withheld([:short_duration, :moved_start])
 }
 
 test "an amended plan gets its winner after the longer duration from the later start" {

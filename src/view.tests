@@ -249,6 +249,16 @@ test "the form for counts gains a page that another window has added" {
   expect counter.press("c\r{winning_counts}{save}").contains("Alternative 3's visitors must be")
 }
 
+test "totals typed since one day aren't saved as since the day that another window chose" {
+  var counter = User.returning(day(30))
+  _ = counter.press("c\r{winning_counts}")
+  var editor = User.new(day(30))
+  _ = editor.press(move_first_day(day(8)))
+  expect counter.press("c\r{winning_counts}").contains("totals since 2027-03-08")
+  expect counter.press(save).contains("Current page's visitors must be")
+  expect counter.press(winning_counts).contains("✓ Duration: 22 of 14")
+}
+
 table Action | keys: Str {
   counts     | "c\r5000\r1500\r5000\r1520\r5000\r1700"
   plan       | "p"
