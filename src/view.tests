@@ -219,6 +219,13 @@ test "however the first day moves, a winner is just for two weeks' totals from t
   }
 }
 
+test "the form for an amendment doesn't say to stop before there can be a winner" {
+  var user = User.returning(day(8))
+  screen = user.press("c\r{winning_counts}p\r\r\r{clear}20\r\r{clear}{day(8)}")
+  expect screen.contains("Run it for 2 weeks: 2027-03-08 to 2027-03-21")
+  expect screen.contains("Each of the 3 pages needs 4,558 visitors, or 13,674 in all.")
+}
+
 test "an alternative that has counts can't be dropped" {
   var user = User.returning(day(8))
   expect user.press("c\r{winning_counts}p\r\r\r\r{clear}1{save}").contains("can't be dropped")
