@@ -226,6 +226,31 @@ test "the form for an amendment doesn't say to stop before there can be a winner
   expect screen.contains("Each of the 3 pages needs 4,558 visitors, or 13,674 in all.")
 }
 
+fn after(words: Str, screen: Str) -> Text {
+  unwrapped(screen).cut_text(" {words} ").1 else panic("the screen doesn't say {words}")
+}
+
+fn word_after(words: Str, screen: Str) -> Text { after(words, screen).cut(' ').0 }
+
+test "counts get a verdict just when they reach what the form and the Plan tab asked for" {
+  var user = User.returning(day(200))
+  if each(true, false) { _ = user.press("c\r9\r1\r9\r1\r9\r1{save}") }
+  form = user.press(
+    "p\r{clear}{each(500, 9000)}\r\r{clear}{each(8, 20)}\r\r{clear}{day(each(-6, 1, 8))}"
+  )
+
+  last_day = Date.parse(word_after("to", after("Run it for", form))) else panic("it gives a date")
+  sample = word_after("pages needs", form)
+  plan_tab = unwrapped(user.press(save + right))
+  expect plan_tab.contains("{last_day}") and plan_tab.contains(sample)
+
+  (days_short, visitors_short) = each((0, 0), (1, 0), (0, 1))
+  through = last_day.plus_days(-days_short) else panic("it's in the calendar")
+  visitors = (sample.replace(",", "").to_int() else panic("it gives a number")) - visitors_short
+  screen = user.press("c{clear}{through}" + "\r{visitors}\r0".repeat(3) + save)
+  expect screen.contains("The plan is complete") == (days_short + visitors_short == 0)
+}
+
 test "an alternative that has counts can't be dropped" {
   var user = User.returning(day(8))
   expect user.press("c\r{winning_counts}p\r\r\r\r{clear}1{save}").contains("can't be dropped")
