@@ -64,7 +64,7 @@ pub fn Experiment.plan(self) -> read Plan {
 }
 
 // An amendment can put off the first day, but can't bring in traffic from before the original one.
-fn later_start(original: Plan, amended: Plan) -> Date {
+pub fn later_start(original: Plan, amended: Plan) -> Date {
   if time.days_between(original.start, amended.start) > 0 { amended.start } else { original.start }
 }
 

@@ -84,7 +84,7 @@ spec fn Plan.is_enough(self, sample: Int) -> Bool {
     >= z_factor(@alternatives) * (current + improved) * (200_000_000 - current - improved)
 }
 
-pub fn Plan.total_sample(self) -> Int { @sample() * @pages() }
+fn Plan.total_sample(self) -> Int { @sample() * @pages() }
 
 pub fn Plan.weeks(self) -> Int {
   // The expected traffic gives every page its sample in that time, and wouldn't in a week less.

@@ -3,11 +3,21 @@ import time { Date }
 import ./blocks { Block }
 import ./experiment { Amendment, Experiment }
 import ./plan { Plan }
+import ./verdict { Target }
 
 pub fn percent<D: Decimal>(value: D) -> Text { value.text().without_trailing_zeros() + "%" }
 
-pub fn last_day(start: Date, weeks: Int) -> Text {
+fn last_day(start: Date, weeks: Int) -> Text {
   if start.plus_days(7 * weeks - 1) is some(date) { "{date}" } else { "after the year 9999" }
+}
+
+pub fn dates(target: Target) -> Text { "{target.start} to {last_day(target.start, target.weeks)}" }
+
+// The sample and the duration that a verdict waits for.
+pub fn requirements(experiment: Experiment) -> Text {
+  target = verdict.target(experiment)
+  "{target.sample.with_commas()} visitors on each of {experiment.plan().pages()} pages, "
+    + "and {target.weeks.with_noun("week")} ({dates(target)})"
 }
 
 // Each thing that's shown about a plan, apart from its name, as a label and a value.
@@ -65,11 +75,12 @@ pub fn section(experiment: Experiment) -> List<Block> {
       and words.starts_with("Amendment {index + 1}, ")
   }
 
-  var section: List<Block> = [
-    :paragraph("The plan was saved on {experiment.saved}, before any counts were entered.", :plain),
-    side_by_side(experiment),
-  ]
+  var opening: Text = "The plan was saved on {experiment.saved}, before any counts were entered."
+  if not experiment.amendments.is_empty() {
+    opening += " To meet both it and the amended plan takes {requirements(experiment)}."
+  }
 
+  var section: List<Block> = [:paragraph(opening, :plain), side_by_side(experiment)]
   for index, amendment in experiment.amendments {
     before = if index == 0 { experiment.original } else { experiment.amendments[index - 1].plan }
     section.push(

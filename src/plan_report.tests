@@ -8,7 +8,9 @@ test "amendments appear beside the original plan, each with what it changed" {
   experiment.change_plan(slower, "Ads were paused", day(15))
   experiment.change_plan(Plan { ..slower, name: "Icons" }, "", day(16))
   expect blocks.to_text(section(experiment)) == """
-    The plan was saved on 2027-02-28, before any counts were entered.
+    The plan was saved on 2027-02-28, before any counts were entered. To meet both
+    it and the amended plan takes 4,558 visitors on each of 3 pages, and 3 weeks
+    (2027-03-01 to 2027-03-21).
 
                              Original  As amended
     Daily visitors              1,000         800

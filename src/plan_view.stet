@@ -1,8 +1,10 @@
 // The planning form, which shows how long the comparison must run as it's filled in.
 import extra/term_ui as ui
 import ./experiment { Experiment }
+import ./plan { Plan }
 import ./plan_form { Field, PlanForm }
-import ./plan_report { last_day, percent }
+import ./plan_report { dates, percent }
+import ./verdict
 import ./widgets { FormOutcome }
 
 table Purpose | title: Str          | button: Str          | escape: Str {
@@ -40,7 +42,7 @@ pub fn show(edit form: PlanForm, experiment: Experiment?) -> FormOutcome {
         }
       })
 
-      preview(form)
+      preview(form, if purpose == :amend { experiment?.original } else { none })
       ui.text(consequence(purpose))
       outcome = widgets.form_controls(order, purpose.button, purpose.escape)
     }))
@@ -57,22 +59,25 @@ fn field_row(order: [Text], index: Int, label: Str, edit value: Text, hint: Str)
   })
 }
 
-fn preview(form: PlanForm) {
+// What a verdict will need. `original` is the plan that's being amended, which still has to be met.
+fn preview(form: PlanForm, original: Plan?) {
   plan = form.to_plan() catch problem {
     return ui.text(problem.message, style: widgets.style_of(:caution))
   }
 
+  target = verdict.Target.new(original else plan, plan)
+  chance = if target.sample > plan.sample() { "more than an 80% chance" } else { "an 80% chance" }
   ui.column(() => {
     ui.text(
-      "Run it for {plan.weeks().with_noun("week")}: {plan.start} to {last_day(plan.start, plan.weeks())}",
+      "Run it for {target.weeks.with_noun("week")}: {dates(target)}",
       style: widgets.style_of(:good),
     )
     ui.text(
-      "Each of the {plan.pages()} pages needs {plan.sample().with_commas()} visitors, or "
-        + "{plan.total_sample().with_commas()} in all."
+      "Each of the {plan.pages()} pages needs {target.sample.with_commas()} visitors, or "
+        + "{(target.sample * plan.pages()).with_commas()} in all."
     )
     ui.text(
-      "That gives an 80% chance of finding a rise from {percent(plan.install_rate)} to "
+      "That gives {chance} of finding a rise from {percent(plan.install_rate)} to "
         + "{percent(plan.improved_rate())}, with 95% confidence across "
         + "{plan.alternatives.with_noun("comparison")}.",
       style: widgets.dim,

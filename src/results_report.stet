@@ -78,7 +78,6 @@ fn checks(experiment: Experiment, counts: Counts) -> Block {
   fewest = if obstacles.has(:uncounted_page) { 0 } else { counts.fewest_visitors() }
   full_days = if obstacles.has(:moved_start) { 0 } else { counts.full_days(target.start) }
   days = "{full_days.with_commas()} of {target.days().with_commas()}"
-  dates = "{target.start} to {plan_report.last_day(target.start, target.weeks)}"
   sample = "{fewest.with_commas()} of {target.sample.with_commas()}"
   split: Text = if counts.has_even_split() {
     "no sign of uneven traffic (p = {counts.split_p_value().to_fixed(3)})"
@@ -93,7 +92,7 @@ fn checks(experiment: Experiment, counts: Counts) -> Block {
     },
     Check {
       is_met: not obstacles.has(:short_duration) and not obstacles.has(:moved_start),
-      words: "Duration: {days} full days ({dates}).",
+      words: "Duration: {days} full days ({plan_report.dates(target)}).",
     },
     Check { is_met: counts.has_even_split(), words: "Traffic split: {split}." },
   ])
@@ -151,15 +150,7 @@ pub fn section(experiment: Experiment) -> List<Block> {
 
   var section: List<Block> = [headline(experiment)]
   counts = experiment.history.last() else {
-    plan = experiment.original
-    sample = plan.sample().with_commas()
-    duration = "{plan.weeks().with_noun("week")} ({plan.start} to {plan_report.last_day(plan.start, plan.weeks())})"
-    section.push(
-      :paragraph(
-        "The plan needs {sample} visitors on each of {plan.pages()} pages, and {duration}.",
-        :plain,
-      )
-    )
+    section.push(:paragraph("The plan needs {plan_report.requirements(experiment)}.", :plain))
     return section
   }
 

@@ -2,7 +2,7 @@
 import time { Date }
 import ./counts { Counts, Tally }
 import ./difference { Difference }
-import ./experiment { Experiment }
+import ./experiment { Experiment, later_start }
 import ./plan { Plan }
 import ./rules
 
@@ -24,13 +24,16 @@ pub type Verdict =
   | inconclusive
 
 // Whoever amends a plan has seen results, so an amendment can raise the target but can't lower it.
-pub fn target(experiment: Experiment) -> Target {
-  (original, amended) = (experiment.original, experiment.plan())
+pub fn Target.new(original: Plan, amended: Plan) -> Target {
   Target {
     sample: max(original.sample(), amended.sample()),
     weeks: max(original.weeks(), amended.weeks()),
-    start: experiment.first_day(),
+    start: later_start(original, amended),
   }
+}
+
+pub fn target(experiment: Experiment) -> Target {
+  Target.new(experiment.original, experiment.plan())
 }
 
 pub fn Target.days(self) -> Int { 7 * @weeks }
