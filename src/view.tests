@@ -1,6 +1,7 @@
 // These type into the whole view, with a fake disk and no terminal.
 import io
 import system { FakeDisk }
+import ./plan { Plan }
 import ./samples { day, usual_plan }
 import ./storage
 
@@ -289,6 +290,14 @@ test "totals typed since one day aren't saved as since the day that another wind
   expect counter.press("c\r{winning_counts}").contains("totals since 2027-03-08")
   expect counter.press(save).contains("Current page's visitors must be")
   expect counter.press(winning_counts).contains("✓ Duration: 22 of 14")
+}
+
+test "renaming a plan doesn't undo the improvement that another window saved" {
+  var editor = User.returning(day(1)), renamer = User.new(day(1))
+  _ = editor.press("p\r\r\r{clear}5{save}")
+  expect renamer.press("p{clear}Icons{save}").contains("Its changes are now loaded")
+  _ = renamer.press(save)
+  expect storage.load("acme")?.original == Plan { ..usual_plan(), name: "Icons", improvement: 5 }
 }
 
 table Action | keys: Str {
