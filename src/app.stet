@@ -32,6 +32,17 @@ pub fn App.saved(self) -> read Experiment {
 
 pub fn App.tell(edit self, message: Str, tone: Tone) { @notice = Notice { message, tone } }
 
+// Takes in what another window has saved, and brings the open form up to date with it.
+fn App.catch_up(edit self, latest: Experiment) {
+  match edit @screen {
+    :planning(form) => if @experiment is some(seen) { form.follow(seen.plan(), latest.plan()) }
+    :counting(form) => form.fit(latest)
+    :results => {}
+  }
+
+  @experiment = latest
+}
+
 // Returns whether `write` succeeded, and tells the user if it didn't.
 fn App.try_writing(
   edit self,
@@ -42,8 +53,7 @@ fn App.try_writing(
       io.Error(problem) => "{problem}"
       json.Error(problem) => "{storage.experiment_file} is damaged: {problem}"
       storage.ChangedElsewhere(change) => {
-        @experiment = change.latest
-        if edit @screen is :counting(form) { form.fit(change.latest) }
+        @catch_up(change.latest)
         "another window changed this experiment. Its changes are now loaded, so check them and try again."
       }
     }

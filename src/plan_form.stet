@@ -36,6 +36,14 @@ pub fn PlanForm.filled(plan: Plan) -> PlanForm {
   }
 }
 
+// The saved plan has changed from `was` to `now`, so the fields that weren't edited follow it.
+pub fn PlanForm.follow(edit self, was: Plan, now: Plan) {
+  (before, after) = (PlanForm.filled(was), PlanForm.filled(now))
+  for index in 0..@texts.size {
+    if @texts[index] == before.texts[index] { @texts[index] = after.texts[index] }
+  }
+}
+
 fn PlanForm.typed(self, field: Field) -> Str { unicode.trim(@texts[Int(field)]) }
 
 fn read_rate(typed: Str) -> InstallRate? { InstallRate.of(try fields.percent(typed)) }
