@@ -50,6 +50,12 @@ test "saving opens the results page, and so does the next run" {
   expect io.read_text("acme/summary.txt").contains("The plan needs 4,558 visitors")
 }
 
+test "control characters that are pasted into the name don't reach the client" {
+  var user = User.new(day(1))
+  _ = user.press("\x1b[200~Acme\t\x1b[8m\x1b[201~{usual_keys}{save}w")
+  expect io.read_text("acme/summary.txt").starts_with("Acme �[8mSpring screenshots\n")
+}
+
 test "a mistake isn't saved, and takes the focus" {
   var user = User.new(day(1))
   expect user.press("\r1000\r130\r10\r2\r{save}").contains("Not saved. Enter an install rate")
