@@ -51,3 +51,10 @@ test "totals from a new first day aren't a correction, and their days count from
 test "any experiment has a summary" (experiment: Experiment) {
   expect to_text(experiment).ends_with("0.001.\n")
 }
+
+test "a summary is plain text, whatever is in its names and reasons" (typed: Text) {
+  words: Text = typed + each("", "\t", "\r", "\x1b", "\u{202e}")
+  var experiment = experiment_through(14, second_wins)
+  experiment.change_plan(Plan { ..usual_plan(), name: words }, words, day(15))
+  expect not to_text(experiment).chars.any(c => c != '\n' and c.is_unsafe_to_print())
+}
