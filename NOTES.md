@@ -23,6 +23,6 @@
 - Differences are shown while the verdict is withheld, and are marked provisional.
 - Alternatives that tie for the highest rate are joint winners.
 - After an alternative is added, there's no winner until new counts include it. After the first day moves, there's none until there are totals from that day.
-- `summary.txt` changes only when `w` is pressed, which replaces it.
+- `summary.txt` changes only when `w` is pressed, which replaces it. In it, a pasted tab is a space, and any other control character or direction mark is U+FFFD.
 - If another window has saved meanwhile, a save or a summary is refused and that window's changes are loaded. What was typed stays, to be saved again, except for totals whose first day has moved. The plan's fields that weren't edited take that window's values.
 - A plan has 1 to 99 alternatives, percentages have two decimal places at most, and visitors go up to 10¹⁵. A comma is accepted only between the thousands of a whole number.

@@ -1,4 +1,5 @@
 // The pieces of a report, which can be drawn on the screen or written as plain text.
+import printf
 import unicode
 import unicode/wrapping
 
@@ -27,11 +28,15 @@ pub fn align(rows: [List<Text>]) -> Text {
   unicode.format_table(rows, alignments).trim_end()
 }
 
+// A name or a reason may have been pasted from anywhere.
+fn printable(words: Str) -> Text { printf.replace_control_chars(words.replace("\t", " ")) }
+
 fn Block.to_text(self) -> Text {
   match self {
-    :heading(title) => title + "\n" + "-".repeat(unicode.display_width(title))
-    :paragraph(words, _) =>
-      wrapping.at_spaces(words, text_width, word => F64(unicode.display_width(word))).join("\n")
+    :heading(title) => printable(title) + "\n" + "-".repeat(unicode.display_width(printable(title)))
+    :paragraph(words, _) => wrapping
+      .at_spaces(printable(words), text_width, word => F64(unicode.display_width(word)))
+      .join("\n")
     :checklist(checks) => checks.map(check => check.line()).join("\n")
     :grid(rows) => align(rows)
   }
