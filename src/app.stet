@@ -115,6 +115,9 @@ pub fn App.save_counts(edit self, form: CountsForm, today: Date) {
 }
 
 pub fn App.write_summary(edit self) {
+  // Nobody is left to send an old summary, believing that it was just written.
+  claim storage.write_summary returned _ or (@notice is some(notice) and notice.tone == :bad)
+
   experiment = copy @saved()
   if @try_writing(folder => storage.write_summary(folder, experiment)) {
     @tell("The summary is in {storage.summary_file}, in {@folder.display()}.", :good)

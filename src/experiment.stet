@@ -46,6 +46,8 @@ pub type Experiment {
 pub Experiment is Json { is_saved = true }
 
 pub fn Experiment.new(plan: Plan, today: Date) -> Experiment {
+  claim result.original == plan and result.saved == today and not result.has_results()
+
   Experiment { original: plan, saved: today, amendments: [], history: [] }
 }
 
@@ -86,6 +88,8 @@ pub data DropsAlternative {}
 pub fn Experiment.change_plan(edit self, plan: Plan, reason: Str, today: Date) {
   claim fails == @history.any(counts => counts.tallies.size > plan.alternatives + 1)
   claim if fails { self == old self } else { @plan() == plan }
+  claim @history == old @history
+  claim if @original != old @original { @saved == today }
   claim if succeeds and not @history.is_empty() and plan != (old self).plan() {
     @amendments
       == old @amendments + [Amendment { made: today, reason, plan, counts_before: @history.size }]

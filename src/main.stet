@@ -25,6 +25,10 @@ claim never uses files except [files.read, storage.save, storage.write_summary]
 // Counts are dated by the clock, so nothing that's typed can make the last day be over.
 claim before Experiment.record(_, counts) { today returned counts.entered }
 
+// So are plans and amendments, so that neither can seem to come before results that it followed.
+claim before Experiment.new(_, saved) { today returned saved }
+claim before Experiment.change_plan(_, _, _, made) { today returned made }
+
 // Plans a comparison of app store pages, and holds its results to that plan.
 data Options {
   folder: cli.File,  // where one experiment is kept, which is made when its plan is saved

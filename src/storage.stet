@@ -63,6 +63,7 @@ pub fn write_summary(folder: Path, seen: Experiment) {
   claim never uses files except [files.read, io.update]
   claim io.update.calls.size <= 1
   claim before io.update(path, _, _, _) { path == summary_path(folder) }
+  claim if succeeds { io.update returned _ }
 
   io.update(summary_path(folder), wait: time_to_wait, _ => {
     claim if succeeds {
