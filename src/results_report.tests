@@ -33,6 +33,11 @@ test "each check that fails is marked" {
   expect text.contains("✗ Traffic split") and text.count("n/a") == 3
 }
 
+// Chi-square is 4 with two degrees of freedom, so p is e⁻².
+test "the split's check shows its p-value" {
+  expect report(experiment_through(14, [(4900, 0), (5000, 0), (5100, 0)])).contains("(p = 0.135)")
+}
+
 test "an added alternative has none of its sample" {
   var experiment = experiment_through(14, second_wins)
   experiment.change_plan(Plan { ..usual_plan(), alternatives: 3, improvement: 20 }, "", day(15))

@@ -86,3 +86,8 @@ test "a damaged file is refused, and left alone" {
   expect save("acme", none, first_week()) fails json.Error { .. }
   expect io.read_text("acme/experiment.json") == damaged
 }
+
+test "a file that can't be read isn't taken for a new experiment" {
+  io.make_folders("acme/experiment.json")
+  expect load("acme") fails io.Error { reason: :is_folder, .. }
+}

@@ -29,6 +29,27 @@ test "the client is told of a correction, and sees what it replaced" {
   expect to_text(experiment).contains(each("were corrected", "as a correction", "1,520"))
 }
 
+test "earlier counts are listed as they were entered, and one install fewer is a correction" {
+  var experiment = experiment_through(7, [(10, 1), (20, 2), (30, 3)])
+  experiment.record(counts_through(8, [(11, 4), (21, 5), (31, 2)]))
+  expect blocks.to_text(history(experiment)) == """
+    Through 2027-03-08, entered on 2027-03-09 as a correction:
+
+    Page           Visitors  Installs
+    Current page         11         4
+    Alternative 1        21         5
+    Alternative 2        31         2
+
+    Through 2027-03-07, entered on 2027-03-08:
+
+    Page           Visitors  Installs
+    Current page         10         1
+    Alternative 1        20         2
+    Alternative 2        30         3
+
+    """
+}
+
 test "the client is told if the winner came from running past the plan's end" {
   var experiment = experiment_through(14, no_difference)
   experiment.record(counts_through(21, second_wins))

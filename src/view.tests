@@ -154,6 +154,11 @@ test "counts that can't be right are refused, at the field that's wrong" {
   expect user.press(escape).contains("No counts have been entered.")
 }
 
+test "counts can be entered on the first day" {
+  var user = User.returning(day(1))
+  expect user.press("c\r{winning_counts}").contains("✗ Duration: 0 of 14")
+}
+
 test "two windows both keep their counts" {
   var first = User.returning(day(8)), second = User.new(day(9))
   _ = first.press("c\r{winning_counts}")
@@ -174,6 +179,12 @@ test "a plan is replaced until it has counts, and amended after" {
   plan_tab = user.press(right)
   expect plan_tab.words().list().join(" ").contains("Daily visitors 900 2,500")
   expect plan_tab.contains("featured") and storage.load("acme")?.amendments.size == 1
+}
+
+test "a second amendment keeps the first" {
+  var user = User.returning(day(8))
+  _ = user.press("c\r{winning_counts}p\r{clear}900{save}p{clear}Icons{save}")
+  expect storage.load("acme")?.plan() == Plan { ..usual_plan(), name: "Icons", daily_visitors: 900 }
 }
 
 fn move_first_day(to: Date) -> Text { "p\r\r\r\r\r{clear}{to}{save}" }
