@@ -1,10 +1,14 @@
 # Notes
 
 ## Open questions about the spec
-- **Can an amendment make a winner easier to declare?** Assumed not. Results must meet both the original plan and the plan as now amended: the larger sample, and the longer duration counted from the later start. An alternative that has counts can't be dropped.
+- **Can an amendment make a winner easier to declare?** Assumed not. Results must meet both the original plan and the plan as now amended: the larger sample, and the longer duration counted from the later start. An alternative that has counts can't be dropped. Only the latest amendment binds, so a stricter one can be taken back.
 - **Can a saved plan change before there are any results?** Assumed so, since the spec only makes amendments of later changes. The new plan replaces the old one, and the summary gives the day on which it was saved.
 - **Is the smallest improvement relative, or in percentage points?** Assumed relative: 10% on a rate of 30% means 33%. The form shows both rates.
-- **Which error rates?** The spec gives none. They're fixed at 95% confidence across all comparisons, 80% power for each, and p < 0.001 to fail the traffic split.
+- **Which error rates?** The spec gives none. They're fixed at 95% confidence across all comparisons, 80% power for each, and p < 0.001 to fail the traffic split. A different answer to this or the last question needs a new field in the saved plan, to keep rule 8.
+- **Should a save bring `summary.txt` up to date?** Assumed not, since it may have been edited, or be the record of what was sent. So until `w` is pressed, it still names a winner that later counts have withdrawn, even on a failed split. The alternative is to rewrite or remove it at each save.
+- **Does rule 8 or rule 1 come first for a folder whose first day was amended in the first version?** Assumed rule 8. That version didn't save which day totals ran from, and could name a winner on too few days, which such a folder keeps. The alternative is to withhold all of those folders' verdicts until the counts are entered again.
+- **Must an added alternative run for the whole duration itself?** Assumed not. It needs the sample and an even split, but its days count from the plan's first day. The alternative is that adding one moves the first day to the day it's added.
+- **May a comparison run past its last day?** Assumed so, without limit. There's a caution only if earlier counts that completed the plan were entered, so waiting for a lead before entering any goes unremarked. The alternative is a caution on all late counts.
 
 ## Rules that must always hold
 1. No winner is declared before every page has its planned sample and the planned weeks are over.

@@ -20,19 +20,20 @@ For example, 1,000 daily visitors, an install rate of 30, an improvement of 10 a
 - **Difference:** Newcombe's score interval, with the same z₁. The winner has the highest rate of the alternatives whose whole interval is above zero. The current page wins if every interval is below zero.
 
 ## What's proved, and where each proof stops
-- **When there's a verdict.** It's given just when the latest counts pass three checks: every page has the larger of the original and the amended sample; the longer duration, from the later start, is counted and was over when the counts were entered; and the split passes its check. The day of entry comes from the clock. The split's chi-square test and finding your local date are only tested.
+- **When there's a verdict.** It's given just when the latest counts pass three checks: every page has the larger of the original and the amended sample; the totals run from the later start, and cover the longer duration, which was over when they were entered; and the split passes its check. Counts, plans and amendments are dated by the clock. The split's chi-square test and finding your local date are only tested, and so is that the form for an amendment shows this sample and duration.
+- **Which days are counted.** Totals are taken to run from the first day as it stood when they were entered, and no later amendment changes that. This leaves out a file that was edited by hand, and the first version's amendments, which are taken to come before all the counts. That the form asks for totals from that day is only tested.
 - **Who wins.** The winners are just the alternatives that have the highest rate of those shown to be better: their whole interval, allowing for all the alternatives, is above zero, and their exact rate is above the current page's. If any is shown better, there's a winner. The current page wins just when all are shown worse in the same way, and otherwise there's no clear winner. Working out the intervals is only tested, which is why the exact rates are also compared on every verdict.
 - **What the client reads.** In the report behind the Results tab and the summary, the first sentence gives the verdict and names a sole winner, each check is ticked just when it's met, and the differences are called provisional just when the verdict is withheld. Each page's row has its own counts and the interval that the verdict used, and each amendment has a numbered paragraph. The rest of the wording is only tested, including the list of joint winners, the figures beside the ticks, the rates, the cautions and the plan's table. So is laying the report out on the screen and in the file.
 - **Sample and weeks.** Given (z₁ + z₂)², the sample is the formula's answer rounded up, and the weeks are the fewest in which the expected traffic reaches it. For every plan, both are what the first version gave, which src/first_version.stet records. That the z scores are the right ones is only tested.
-- **What you've saved.** No save, anywhere in the program, alters or removes counts or amendments, or changes the original plan once there are counts. Each accepted change after that is added as an amendment. A save replaces the file only if it holds what this window last saw, or what it's about to write. That a saved file reads back the same, and that writing the summary leaves it alone, are only tested.
+- **What you've saved.** No save, anywhere in the program, alters or removes counts or amendments, or changes the original plan once there are counts. Each accepted change after that is added as an amendment. A save replaces the file only if it holds what this window last saw, or what it's about to write. If a save or a summary fails, you get a notice. That the notice is drawn, that a saved file reads back the same, and that writing the summary leaves it alone, are only tested.
 
 The proofs assume that Stet's standard library does what it says, and they don't rule out a crash.
 
 ## What else is only tested
-- That an old folder keeps its verdict. The rules above are proved, but not the statistics that feed them. So three files that the first version saved are opened again, and for each of 1 to 99 alternatives, a test fixes the exact install and visitor at which one experiment's verdict changes.
-- The floating-point statistics: the z scores, the split check and the intervals are compared with published values, and the power and false alarms of five plans are added up outcome by outcome.
+- That an old folder keeps its verdict. The rules above are proved, but not the statistics that feed them. So four files that the first version saved are opened again, and for each of 1 to 99 alternatives, a test fixes the exact install and visitor at which one experiment's verdict changes.
+- The floating-point statistics: the z scores, the split check and the intervals are compared with published values, and the power and false alarms of five plans are added up outcome by outcome. The 80% and the 95% are approximate: the power can be 79.7%, and with under 100 visitors a page, false alarms can pass 6%.
 - Reading the numbers and dates that you type, and that a valid form is accepted.
-- A full disk, a power cut, a damaged file, and two windows that save or write a summary at once.
+- A full disk, a power cut, a damaged file, and two windows that change the plan, save or write a summary at once.
 
 ## What's checked as it runs
 The file is checked for impossible values when it's read, but it isn't tamper-proof, and dates come from your computer's clock.
