@@ -1,12 +1,7 @@
 # Notes
 
 ## Open questions about the spec
-- **Can an amendment make a winner easier to declare?** Assumed not. Results must meet both the original plan and the plan as now amended: the larger sample, and the longer duration counted from the later start. An alternative that has counts can't be dropped. Only the latest amendment binds, so a stricter one can be taken back.
-- **Can a saved plan change before there are any results?** Assumed so, since the spec only makes amendments of later changes. The new plan replaces the old one, and the summary gives the day on which it was saved.
-- **Is the smallest improvement relative, or in percentage points?** Assumed relative: 10% on a rate of 30% means 33%. The form shows both rates.
-- **Which error rates?** The spec gives none. They're fixed at 95% confidence across all comparisons, 80% power for each, and p < 0.001 to fail the traffic split. A different answer to this or the last question needs a new field in the saved plan, to keep rule 8.
 - **Should a save bring `summary.txt` up to date?** Assumed not, since it may have been edited, or be the record of what was sent. So until `w` is pressed, it still names a winner that later counts have withdrawn, even on a failed split. The alternative is to rewrite or remove it at each save.
-- **Does rule 8 or rule 1 come first for a folder whose first day was amended in the first version?** Assumed rule 8. That version didn't save which day totals ran from, and could name a winner on too few days, which such a folder keeps. The alternative is to withhold all of those folders' verdicts until the counts are entered again.
 - **Must an added alternative run for the whole duration itself?** Assumed not. It needs the sample and an even split, but its days count from the plan's first day. The alternative is that adding one moves the first day to the day it's added.
 - **May a comparison run past its last day?** Assumed so, without limit. There's a caution only if earlier counts that completed the plan were entered, so waiting for a lead before entering any goes unremarked. The alternative is a caution on all late counts.
 
@@ -18,9 +13,13 @@
 5. No amendment gets me a winner sooner than the original plan allowed.
 6. A winner is a page that the counts show to be better, allowing for how many alternatives I tried.
 7. Counts and amendments that I've saved are never lost.
-8. A folder that I've saved has the same sample, weeks and verdict when a later version opens it.
+8. A folder that I've saved has the same sample, weeks and verdict when a later version opens it. This comes first, even where an earlier version named a winner on too few days.
 
 ## Other rules
+- No amendment makes a winner easier to declare. Results must meet both the original plan and the plan as now amended: the larger sample, and the longer duration counted from the later start. An alternative that has counts can't be dropped. Only the latest amendment binds, so a stricter one can be taken back.
+- A change before any counts replaces the plan, and the summary gives the day on which it was saved.
+- The smallest improvement is relative: 10% on a rate of 30% means 33%. The form shows both rates.
+- The error rates are fixed: 95% confidence across all comparisons, 80% power for each, and p < 0.001 to fail the traffic split.
 - Counts are running totals from the first day, through a day between that and today. If it's amended, the first day is the later of the original and the amended one. Today doesn't count toward the duration, since it isn't over.
 - The counts entered last are the ones that are judged. They're marked as a correction if their date isn't later than the last ones', or a total has gone down. Totals from a new first day are marked as that instead.
 - A verdict is still given, with a caution, if the plan was amended or was saved after its first day, if counts were corrected, or if earlier counts had already completed the original plan.
