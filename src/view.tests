@@ -3,7 +3,7 @@ import io
 import system { FakeDisk }
 import ./plan { Plan }
 import ./plan_form { PlanForm }
-import ./samples { day, usual_plan }
+import ./samples { day, second_wins, usual_plan }
 import ./storage
 
 with Fs, Disk, FileInfo, FileControl = FakeDisk.new()
@@ -273,6 +273,58 @@ test "counts get a verdict just when they reach what the form and the Plan tab a
 test "an alternative that has counts can't be dropped" {
   var user = User.returning(day(8))
   expect user.press("c\r{winning_counts}p\r\r\r\r{clear}1{save}").contains("can't be dropped")
+}
+
+// A user who planned 2026-12-01 to 2026-12-14, and has come back in the new year.
+fn User.after_december(alternatives: Int) -> User {
+  var planner = User.new(Date { year: 2026, month: 12, day: 1 })
+  _ = planner.press("\r1000\r30\r10\r{alternatives}{save}")
+  User.new(Date { year: 2027, month: 1, day: 8 })
+}
+
+// Each page's (visitors, installs).
+fn enter_counts(through: Str, pages: [(Int, Int)]) -> Text {
+  rows = pages.map(((visitors, installs)) => "\r{visitors}\r{installs}")
+  "c{clear}{through}{rows.join("")}{save}"
+}
+
+fn amend(alternatives: Int, first_day: Str) -> Text {
+  "p\r\r\r\r{clear}{alternatives}\r{clear}{first_day}{save}"
+}
+
+fn User.with_13_days_of_one_alternative() -> User {
+  var user = User.after_december(1)
+  _ = user.press(enter_counts("2026-12-13", [(4800, 1440), (4800, 1460)]))
+  user
+}
+
+test "an alternative can't be added to days that were counted without it" {
+  var user = User.with_13_days_of_one_alternative()
+  before = storage.load("acme")
+  screen = unwrapped(user.press(amend(2, each("2026-12-01", "2026-12-13"))))
+  expect screen.contains("Not saved. An added alternative must run for the whole duration")
+  expect screen.contains("The earliest first day allowed is 2026-12-14.")
+  expect user.session.focused_name() == "start" and storage.load("acme") == before
+}
+
+test "an added alternative wins only after its own two weeks, which can't be moved back" {
+  var user = User.with_13_days_of_one_alternative()
+  expect user.press(amend(2, "2026-12-14")).contains("The amendment is saved.")
+  expect unwrapped(user.press(right))
+    .contains("4,558 visitors on each of 3 pages, and 2 weeks (2026-12-14 to 2026-12-27)")
+  expect user.press(amend(2, "2026-12-13")).contains("Not saved.")
+  _ = user.press(escape)
+
+  early = user.press(enter_counts("2026-12-26", second_wins))
+  expect early.contains("No winner can be declared.") and early.contains("✗ Duration: 13 of 14")
+  expect user.press(enter_counts("2026-12-27", second_wins)).contains("Winner: Alternative 2.")
+  expect user.press(amend(2, "2026-12-13")).contains("Not saved.")
+}
+
+test "taking out an alternative that has no counts frees the first day" {
+  var user = User.with_13_days_of_one_alternative()
+  screen = user.press(amend(2, "2026-12-14") + amend(1, "2026-12-01"))
+  expect screen.contains("✗ Duration: 13 of 14") and screen.contains("The plan has 2 amendments")
 }
 
 test "an edit becomes an amendment if another window enters counts first" {
