@@ -20,6 +20,12 @@ claim before storage.save(_, seen, changed) {
   if seen is some(was) { rules.is_kept(was, changed) }
 }
 
+// Nor does it credit an alternative with days that it missed, as an earlier version's save could.
+claim before storage.save(_, seen, changed) {
+  rules.credits_no_missed_day(changed)
+    or (seen is some(was) and not rules.credits_no_missed_day(was))
+}
+
 claim never uses files except [files.read, storage.save, storage.write_summary]
 
 // Counts are dated by the clock, so nothing that's typed can make the last day be over.

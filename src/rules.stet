@@ -45,6 +45,15 @@ pub spec fn is_complete(experiment: Experiment) -> Bool {
     and counts.has_even_split()
 }
 
+// No alternative is credited with a day that the last counts without it cover.
+pub spec fn credits_no_missed_day(experiment: Experiment) -> Bool {
+  every page in 1..=experiment.plan().alternatives {
+    if experiment.history.last_where(counts => counts.tallies.size <= page) is some(missed) {
+      missed.through.day_number() < first_day(experiment)
+    }
+  }
+}
+
 // In exact arithmetic, a greater share of its visitors installed.
 pub spec fn outperforms(tally: Tally, other: Tally) -> Bool {
   opaque

@@ -327,6 +327,39 @@ test "taking out an alternative that has no counts frees the first day" {
   expect screen.contains("✗ Duration: 13 of 14") and screen.contains("The plan has 2 amendments")
 }
 
+type FewAlternatives = Int where 1 <= it <= 4
+type EarlyDay = Int where 0 <= it <= 5
+type Change = replan(FewAlternatives, EarlyDay) | count(EarlyDay)
+
+test "a plan is accepted just when it keeps each counted page, and starts after what each missed" (
+  changes: [Change; 8],
+) {
+  var user = User.returning(day(20))
+  var planned = 2, counted = 0, first_day = 1, missed_through = Map<Int, Int>()
+  for change in changes {
+    match change {
+      :replan(alternatives, start) => {
+        is_allowed = alternatives >= counted
+          and missed_through.all((page, last_day) => page > alternatives or last_day < start)
+        screen = user.press(amend(alternatives, "{day(start)}"))
+        expect screen.contains("Not saved.") == not is_allowed
+        if is_allowed {
+          (planned, first_day) = (alternatives, max(1, start))
+        } else {
+          _ = user.press(escape)
+        }
+      }
+      :count(wanted) => {
+        last_day = max(wanted, first_day)
+        screen = user.press(enter_counts("{day(last_day)}", List.filled(planned + 1, (9, 1))))
+        expect screen.contains("The counts are saved.")
+        counted = planned
+        for page in planned + 1..=4 { missed_through[page] = last_day }
+      }
+    }
+  }
+}
+
 test "an edit becomes an amendment if another window enters counts first" {
   var counter = User.returning(day(8)), editor = User.new(day(8))
   _ = editor.press("p\r{clear}900")
