@@ -19,9 +19,13 @@ For example, 1,000 daily visitors, an install rate of 30, an improvement of 10 a
 - **Traffic split:** a chi-square test against equal shares, which fails at p < 0.001.
 - **Difference:** Newcombe's score interval, with the same z₁. The winner has the highest rate of the alternatives whose whole interval is above zero. The current page wins if every interval is below zero.
 
+## Folders from earlier versions
+They keep their verdicts. So if an earlier version let you add an alternative late, that page still gets credit for the days that it missed, even in new counts, and can be the winner. To hold it to the whole duration, amend the first day to one after your last counts without it. A folder whose first day was amended in the first version can also keep a winner on too few days.
+
 ## What's proved, and where each proof stops
 - **When there's a verdict.** It's given just when the latest counts pass three checks: every page has the larger of the original and the amended sample; the totals run from the later start, and cover the longer duration, which was over when they were entered; and the split passes its check. Counts, plans and amendments are dated by the clock. The split's chi-square test and finding your local date are only tested, and so is that the form for an amendment shows this sample and duration.
 - **Which days are counted.** Totals are taken to run from the first day as it stood when they were entered, and no later amendment changes that. This leaves out a file that was edited by hand, and the first version's amendments, which are taken to come before all the counts. That the form asks for totals from that day is only tested.
+- **An added alternative.** No save credits it with a day that the last counts without it cover, unless the folder already did so for some alternative. A valid plan is refused just when it drops a counted alternative, or adds one or moves the first day back so as to include such a day. The day that it's refused with is the earliest allowed. That the form shows that day is only tested.
 - **Who wins.** The winners are just the alternatives that have the highest rate of those shown to be better: their whole interval, allowing for all the alternatives, is above zero, and their exact rate is above the current page's. If any is shown better, there's a winner. The current page wins just when all are shown worse in the same way, and otherwise there's no clear winner. Working out the intervals is only tested, which is why the exact rates are also compared on every verdict.
 - **What the client reads.** In the report behind the Results tab and the summary, the first sentence gives the verdict and names a sole winner, each check is ticked just when it's met, and the differences are called provisional just when the verdict is withheld. Each page's row has its own counts and the interval that the verdict used, and each amendment has a numbered paragraph. The rest of the wording is only tested, including the list of joint winners, the figures beside the ticks, the rates, the cautions and the plan's table. So is laying the report out on the screen and in the file.
 - **Sample and weeks.** Given (z₁ + z₂)², the sample is the formula's answer rounded up, and the weeks are the fewest in which the expected traffic reaches it. For every plan, both are what the first version gave, which src/first_version.stet records. That the z scores are the right ones is only tested.

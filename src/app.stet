@@ -4,7 +4,7 @@ import json
 import time { Date }
 import ./blocks { Tone }
 import ./counts_form { CountsForm }
-import ./experiment { DropsAlternative, Experiment }
+import ./experiment { DropsAlternative, Experiment, StartsTooSoon }
 import ./plan_form { Field, PlanForm }
 import ./storage
 
@@ -89,8 +89,15 @@ pub fn App.save_plan(edit self, form: PlanForm, today: Date) {
   }
 
   var changed = copy @saved()
-  changed.change_plan(plan, form.reason.trim(), today) catch DropsAlternative(_) {
-    fail Field.alternatives.problem("An alternative that has counts can't be dropped.")
+  changed.change_plan(plan, form.reason.trim(), today) catch e {
+    fail match e {
+      DropsAlternative(_) =>
+        Field.alternatives.problem("An alternative that has counts can't be dropped.")
+      StartsTooSoon(refusal) => Field.start.problem(
+        "An added alternative must run for the whole duration, so the first day has to come after "
+          + "the last counts without it. The earliest first day allowed is {refusal.earliest}."
+      )
+    }
   }
 
   message = if changed == @saved() {

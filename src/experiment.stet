@@ -3,6 +3,7 @@ import json { Json }
 import time { Date }
 import ./counts { Counts }
 import ./plan { Plan }
+import ./stats { Alternatives }
 
 pub data Amendment {
   made: Date,
@@ -84,9 +85,54 @@ pub fn Experiment.counted_from(self, index: Int) -> Date {
 // from the allowance for several.
 pub data DropsAlternative {}
 
+// An added alternative would get credit for days that were counted without it.
+pub data StartsTooSoon { earliest: Date }
+
+// Whether starting on this day adds the page to, or moves it back onto, a day that the last counts
+// without it cover.
+spec fn Experiment.is_too_soon_for(self, page: Int, start: Int) -> Bool {
+  (page > @plan().alternatives or start < @plan().start.day_number())
+    and @history.last_where(counts => counts.tallies.size <= page) is some(missed)
+    and start <= missed.through.day_number()
+}
+
+spec fn Experiment.is_too_soon(self, start: Int, alternatives: Int) -> Bool {
+  any page in 1..=alternatives { @is_too_soon_for(page, start) }
+}
+
+// Returns none if a plan with this many alternatives may start on any day.
+fn Experiment.earliest_start(self, alternatives: Alternatives) -> Date? {
+  claim every start: Int {
+    @is_too_soon(start, alternatives) == (result is some(limit) and start < limit.day_number())
+  }
+
+  var earliest: Date? = none
+  for page in 1..alternatives + 1 {
+    invariant every start: Int {
+      @is_too_soon(start, page - 1) == (earliest is some(limit) and start < limit.day_number())
+    }
+
+    missed = @history.last_where(counts => counts.tallies.size <= page) else continue
+    var allowed = missed.through.plus_days(1) else panic("counts end by today")
+
+    // An earlier version may have added it late, and then the first day can stay where it is.
+    if page <= @plan().alternatives and @plan().start < allowed { allowed = @plan().start }
+    earliest = max(earliest else allowed, allowed)
+  }
+
+  earliest
+}
+
 // Replaces the plan if there are no results yet, and otherwise amends it.
 pub fn Experiment.change_plan(edit self, plan: Plan, reason: Str, today: Date) {
-  claim fails == @history.any(counts => counts.tallies.size > plan.alternatives + 1)
+  claim fails
+    == (@history.any(counts => counts.tallies.size > plan.alternatives + 1)
+      or (old self).is_too_soon(plan.start.day_number(), plan.alternatives))
+  claim if fails StartsTooSoon { earliest } {
+    @is_too_soon(earliest.day_number() - 1, plan.alternatives)
+      and not @is_too_soon(earliest.day_number(), plan.alternatives)
+  }
+
   claim if fails { self == old self } else { @plan() == plan }
   claim @history == old @history
   claim if @original != old @original { @saved == today }
@@ -96,6 +142,10 @@ pub fn Experiment.change_plan(edit self, plan: Plan, reason: Str, today: Date) {
   }
 
   if @history.any(counts => counts.alternatives() > plan.alternatives) { fail DropsAlternative {} }
+  if @earliest_start(plan.alternatives) is some(earliest) and plan.start < earliest {
+    fail StartsTooSoon { earliest }
+  }
+
   if plan == @plan() { return }
   if @has_results() {
     @amendments.push(Amendment { made: today, reason, plan, counts_before: @history.size })

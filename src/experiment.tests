@@ -25,7 +25,7 @@ test "after results, each change is an amendment, even one that undoes the last"
 
 test "an alternative can be added and taken back, but not dropped once it has counts" {
   var experiment = with_results()
-  experiment.change_plan(Plan { ..usual_plan(), alternatives: 3 }, "", day(3))
+  experiment.change_plan(Plan { ..usual_plan(), alternatives: 3, start: day(2) }, "", day(3))
   experiment.change_plan(usual_plan(), "", day(3))
   fewer = Plan { ..usual_plan(), alternatives: 1 }
   expect experiment.change_plan(fewer, "", day(3)) fails DropsAlternative {}

@@ -3,7 +3,8 @@
 import csv
 import io
 import system { FakeDisk }
-import ./experiment { Experiment }
+import time { Date }
+import ./experiment { Experiment, StartsTooSoon }
 import ./samples { counts_through, day, usual_plan }
 import ./storage
 import ./verdict { Verdict }
@@ -15,6 +16,9 @@ const planned: [u8] = embed "golden/planned.json"
 const won: [u8] = embed "golden/won.json"
 const amended: [u8] = embed "golden/amended.json"
 const restarted: [u8] = embed "golden/restarted.json"
+
+// A later build saved this, with an alternative that was added on the last day.
+const added_late: [u8] = embed "golden/added_late.json"
 
 // Returns the sample, the weeks and the verdict of a folder that holds this file.
 fn reopen(contents: [u8]) -> (Int, Int, Verdict) {
@@ -38,6 +42,25 @@ test "a folder whose first day had moved keeps its winner, until it's moved agai
 
   experiment.change_plan(experiment.original, "", day(1))
   expect verdict.decide(experiment) == :withheld([:moved_start])
+}
+
+test "a folder whose alternative came late keeps its winner when renamed, but can't start sooner" {
+  expect reopen(added_late) == (4558, 2, :winners([2]))
+  var experiment = storage.load("acme") else panic("the file wasn't found")
+  renamed = Plan { ..experiment.plan(), name: "Icons" }
+  experiment.change_plan(renamed, "", day(1))
+  expect verdict.decide(experiment) == :winners([2])
+
+  sooner = Plan { ..renamed, start: Date { year: 2026, month: 11, day: 30 } }
+  expect experiment.change_plan(sooner, "", day(1)) fails StartsTooSoon {
+    earliest: Date { year: 2026, month: 12, day: 1 },
+  }
+
+  expect experiment.change_plan(
+    Plan { ..renamed, alternatives: 3 },
+    "",
+    day(1),
+  ) fails StartsTooSoon { earliest: Date { year: 2026, month: 12, day: 15 } }
 }
 
 // Where the verdict changes, when each alternative has `visitors`.

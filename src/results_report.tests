@@ -40,7 +40,8 @@ test "the split's check shows its p-value" {
 
 test "an added alternative has none of its sample" {
   var experiment = experiment_through(14, second_wins)
-  experiment.change_plan(Plan { ..usual_plan(), alternatives: 3, improvement: 20 }, "", day(15))
+  wider = Plan { ..usual_plan(), alternatives: 3, improvement: 20, start: day(15) }
+  experiment.change_plan(wider, "", day(15))
   expect report(experiment).contains("✗ Sample: 0 of 4,558")
 }
 

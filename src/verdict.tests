@@ -46,8 +46,9 @@ test "an amendment can raise it" {
   done = experiment_through(14, second_wins)
   expect verdict_once_amended(done, Plan { ..usual_plan(), daily_visitors: 900 })
     == :withheld([:short_duration])
-  expect verdict_once_amended(done, Plan { ..usual_plan(), alternatives: 3, improvement: 20 })
-    == :withheld([:uncounted_page])
+  wider = Plan { ..usual_plan(), alternatives: 3, improvement: 20, start: day(15) }
+  expect verdict_once_amended(done, wider)
+    == :withheld([:short_duration, :uncounted_page, :moved_start])
 
   // Both plans end on day 14, but the experiment would have run for only one of its two weeks.
   late = Plan { ..usual_plan(), start: day(8), daily_visitors: 9000 }

@@ -405,15 +405,17 @@ test "renaming a plan doesn't undo the improvement that another window saved" {
 
 test "whichever fields two windows change, the plan has the last value typed in each" {
   var first = User.returning(day(8))
-  if each(true, false) { _ = first.press("c\r{winning_counts}") }
-  var second = User.new(day(8))
+  if each(true, false) {
+    _ = first.press("c\r{winning_counts}" + amend(5, "2027-03-08"))
+  }
+
+  var second = User.new(day(8)), expected = PlanForm.filled(first.app.saved().plan())
   (mine, theirs) = (each(0..6), each(0..6))
-  their_text = ["Icons", "900", "25", "5", "3", "2027-03-02"][theirs]
-  my_text = ["Video", "800", "20", "7.5", "4", "2027-03-03"][mine]
+  their_text = ["Icons", "900", "25", "5", "3", "2027-03-09"][theirs]
+  my_text = ["Video", "800", "20", "7.5", "4", "2027-03-10"][mine]
   _ = first.press("p{"\r".repeat(theirs)}{clear}{their_text}{save}")
   _ = second.press("p{"\r".repeat(mine)}{clear}{my_text}{save}{save}")
 
-  var expected = PlanForm.filled(usual_plan())
   expected.texts[theirs] = their_text
   expected.texts[mine] = my_text
   expect storage.load("acme")?.plan() == expected.to_plan()
