@@ -360,6 +360,35 @@ test "a plan is accepted just when it keeps each counted page, and starts after 
   }
 }
 
+fn User.with_summary_of_winner() -> User {
+  var user = User.after_december(2)
+  _ = user.press(enter_counts("2026-12-14", second_wins) + "w")
+  user
+}
+
+const lopsided = [(5000, 1500), (5000, 1520), (6000, 1700)]
+
+test "a save that changes the experiment sets its summary aside, and says where" {
+  var user = User.with_summary_of_winner()
+  io.append_lines("acme/summary.txt", "Sent on Monday.\n")
+  sent = io.read_text("acme/summary.txt")
+  screen = user.press(enter_counts("2026-12-14", lopsided))
+  expect not io.exists("acme/summary.txt")
+  expect screen.contains("summary-superseded-1.txt")
+    and screen.contains("Press w for a new summary")
+
+  _ = user.press("wp{save}")
+  second = io.read_text("acme/summary.txt")
+  expect second.contains("No winner can be declared.")
+
+  expect user.press("pIcons{save}").contains("summary-superseded-2.txt")
+  expect not user.press("p{clear}Video{save}").contains("superseded")
+  expect io.read_text("acme/summary-superseded-1.txt") == sent
+  expect io.read_text("acme/summary-superseded-2.txt") == second
+  expect io.list_names("acme")
+    == ["experiment.json", "summary-superseded-1.txt", "summary-superseded-2.txt"]
+}
+
 test "an edit becomes an amendment if another window enters counts first" {
   var counter = User.returning(day(8)), editor = User.new(day(8))
   _ = editor.press("p\r{clear}900")
