@@ -72,6 +72,39 @@ test "a power cut leaves the old experiment or the new, and the new if the save 
   expect load("acme") == continued_to(8) or (not is_saved and load("acme") == first_week())
 }
 
+// What every summary in the folder holds, whether or not it was set aside.
+fn summaries() -> List<Text> {
+  names = io.list_names("acme").filter(name => name.starts_with("summary"))
+  names.map(name => io.read_text("acme/{name}"))
+}
+
+test "a summary that's written during a save is refused or set aside" {
+  save("acme", none, first_week())
+  simulate(only: [], () => {
+    is_written = tasks.map([false, true], saves => {
+      if saves {
+        save("acme", first_week(), continued_to(8))
+      } else {
+        write_summary("acme", first_week()) catch ChangedElsewhere(_) { return false }
+      }
+
+      true
+    })[0]
+
+    expect not io.exists("acme/summary.txt") and summaries().size == Int(is_written)
+  })
+}
+
+test "a power cut during a save neither loses the summary nor leaves it out of date" {
+  save("acme", none, first_week())
+  write_summary("acme", first_week())
+  Disk.power_loss_after = each(0..16)
+  save("acme", first_week(), continued_to(8)) catch _ {}
+  Disk.restart(each(0..6))
+  expect summaries() == [summary.to_text(first_week())]
+  expect load("acme") == first_week() or not io.exists("acme/summary.txt")
+}
+
 test "a damaged file is refused, and left alone" {
   good = json.encode(first_week())
   damaged: Text = each(

@@ -475,6 +475,46 @@ test "whatever two windows do, nothing saved is lost or rewritten" (steps: [(Boo
   }
 }
 
+table Task | keys: Str {
+  write    | "w"
+  count    | "c\r5000\r1500\r5000\r1520\r5000\r1700\x13"
+  rename   | "p!\x13"
+  resave   | "p\x13"
+  mistype  | "p\r!\x13"
+}
+
+fn read_if_there(name: Str) -> Text? {
+  io.read_text("acme/{name}") catch io.Error { reason: :missing, .. } { return none }
+}
+
+test "whatever two windows save, summary.txt is current or gone, and each old one is kept" (
+  steps: [(Bool, Task); 10],
+) {
+  var users = [User.returning(day(15)), User.new(day(16))], superseded = List<Text>()
+  for (is_second, task) in steps {
+    (before, old_summary) = (storage.load("acme"), read_if_there("summary.txt"))
+    edit user = users[Int(is_second)]
+    screen = user.press(task.keys)
+    _ = user.press(escape)
+
+    saved = storage.load("acme") else panic("it was saved")
+    new_summary = read_if_there("summary.txt")
+    expect new_summary is none or new_summary == summary.to_text(saved)
+    if old_summary is some(text) {
+      if saved == before {
+        expect new_summary == text
+      } else {
+        superseded.push(text)
+        expect screen.contains("summary-superseded-{superseded.size}.txt")
+      }
+    }
+
+    for index in 0..=superseded.size {
+      expect read_if_there("summary-superseded-{index + 1}.txt") == superseded.get(index)
+    }
+  }
+}
+
 test "every screen can be drawn at any size" (columns: u8, rows: u8) {
   var user = User.returning(day(15))
   user.session.resize((Int(columns), Int(rows)))
