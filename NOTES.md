@@ -1,7 +1,6 @@
 # Notes
 
 ## Open questions about the spec
-- **Should a save bring `summary.txt` up to date?** Assumed not, since it may have been edited, or be the record of what was sent. So until `w` is pressed, it still names a winner that later counts have withdrawn, even on a failed split. The alternative is to rewrite or remove it at each save.
 - **May a comparison run past its last day?** Assumed so, without limit. There's a caution only if earlier counts that completed the plan were entered, so waiting for a lead before entering any goes unremarked. The alternative is a caution on all late counts.
 
 ## Rules that must always hold
@@ -14,6 +13,7 @@
 7. Counts and amendments that I've saved are never lost.
 8. A folder that I've saved has the same sample, weeks and verdict when a later version opens it. This comes first, even where an earlier version named a winner on too few days.
 9. An alternative that I add after entering counts never gets credit for a day that my last counts without it cover.
+10. Once I've saved a change, `summary.txt` never shows the experiment as it was before, and no save destroys a summary.
 
 ## Other rules
 - No amendment makes a winner easier to declare. Results must meet both the original plan and the plan as now amended: the larger sample, and the longer duration counted from the later start. An alternative that has counts can't be dropped. Only the latest amendment binds, so a stricter one can be taken back.
@@ -28,6 +28,8 @@
 - An amendment that adds an alternative needs a first day after the day that the last counts entered without it run through. While it's in the plan, no amendment can bring the first day back before that. The form refuses either, says why, and gives the earliest first day allowed. An alternative that has no counts can be taken out again.
 - Where an earlier version added an alternative too late, an amendment can keep the first day or put it off, but can't bring it back.
 - After an alternative is added, there's no winner until new counts include it. After the first day moves, there's none until there are totals from that day.
-- `summary.txt` changes only when `w` is pressed, which replaces it. In it, a pasted tab is a space, and any other control character or direction mark is U+FFFD.
+- A save that changes the experiment first sets an existing `summary.txt` aside, unchanged, as `summary-superseded-N.txt`, with the lowest free N from 1. A notice names that file, and says to press `w`. If it can't be set aside, nothing is saved, a notice says so, and what was typed stays.
+- A save that's refused, or changes nothing, leaves the summary alone. One that then meets a disk error puts it back if it can and the experiment is unchanged, and otherwise says where it is.
+- `summary.txt` is written only when `w` is pressed, which replaces it. In it, a pasted tab is a space, and any other control character or direction mark is U+FFFD.
 - If another window has saved meanwhile, a save or a summary is refused and that window's changes are loaded. What was typed stays, to be saved again, except for totals whose first day has moved. The plan's fields that weren't edited take that window's values.
 - A plan has 1 to 99 alternatives, percentages have two decimal places at most, and visitors go up to 10¹⁵. A comma is accepted only between the thousands of a whole number.

@@ -5,7 +5,7 @@ A terminal form that tells you how long a comparison of app store pages must run
     stet build
     tmp/main spring-screenshots
 
-The argument is the folder for one experiment, which is made when you save the plan. Name it again later to open the results page. It holds `experiment.json` and, once you ask for it, `summary.txt`.
+The argument is the folder for one experiment, which is made when you save the plan. Name it again later to open the results page. It holds `experiment.json` and, once you ask for it, `summary.txt`. A save that changes the experiment sets that aside as `summary-superseded-1.txt`, or under the lowest number that's free, so press `w` again for a new one.
 
 | Where | Keys |
 |-|-|
@@ -30,6 +30,7 @@ They keep their verdicts. So if an earlier version let you add an alternative la
 - **What the client reads.** In the report behind the Results tab and the summary, the first sentence gives the verdict and names a sole winner, each check is ticked just when it's met, and the differences are called provisional just when the verdict is withheld. Each page's row has its own counts and the interval that the verdict used, and each amendment has a numbered paragraph. The rest of the wording is only tested, including the list of joint winners, the figures beside the ticks, the rates, the cautions and the plan's table. So is laying the report out on the screen and in the file.
 - **Sample and weeks.** Given (z₁ + z₂)², the sample is the formula's answer rounded up, and the weeks are the fewest in which the expected traffic reaches it. For every plan, both are what the first version gave, which src/first_version.stet records. That the z scores are the right ones is only tested.
 - **What you've saved.** No save, anywhere in the program, alters or removes counts or amendments, or changes the original plan once there are counts. Each accepted change after that is added as an amendment. A save replaces the file only if it holds what this window last saw, or what it's about to write. If a save or a summary fails, you get a notice. That the notice is drawn, that a saved file reads back the same, and that writing the summary leaves it alone, are only tested.
+- **An old summary.** A save changes the experiment only after it has moved `summary.txt` or found none. It removes no file, and replaces none but `experiment.json`. The new name, the notice, putting the summary back after a failure, and that another window can't write an old one meanwhile, are only tested. That last needs a disk that has file locks.
 
 The proofs assume that Stet's standard library does what it says, and they don't rule out a crash.
 

@@ -43,15 +43,23 @@ fn App.catch_up(edit self, latest: Experiment) {
   @experiment = latest
 }
 
+fn superseded_notice(name: Str) -> Text {
+  "The old summary is now {name}. Press w for a new summary."
+}
+
 // Returns whether `write` succeeded, and tells the user if it didn't.
 fn App.try_writing(
   edit self,
-  write: fn(Path) fails io.Error | json.Error | storage.ChangedElsewhere,
+  write: fn(
+    Path,
+  ) fails io.Error | json.Error | storage.ChangedElsewhere | storage.SummaryStuck | storage.SummaryLeftAside,
 ) -> Bool {
   write(@folder) catch e {
     reason: Text = match e {
       io.Error(problem) => "{problem}"
       json.Error(problem) => "{storage.experiment_file} is damaged: {problem}"
+      storage.SummaryStuck(stuck) => "{storage.summary_file} can't be set aside: {stuck.problem}"
+      storage.SummaryLeftAside(left) => "{left.problem}\n{superseded_notice(left.name)}"
       storage.ChangedElsewhere(change) => {
         @catch_up(change.latest)
         "another window changed this experiment. Its changes are now loaded, so check them and try again."
@@ -66,18 +74,23 @@ fn App.try_writing(
 }
 
 // Saves the experiment and opens its results. If that fails, the form stays open as it was typed.
-fn App.commit(edit self, changed: Experiment, message: Str) {
+// `hint` follows the message, unless there's a summary to tell of.
+fn App.commit(edit self, changed: Experiment, message: Str, hint: Str = "") {
   // The change is saved, or else the user is told that it wasn't.
   claim storage.save(changed: changed) called
   claim storage.save(changed: changed) returned _
     or (@notice is some(notice) and notice.tone == :bad)
 
   seen = @experiment
-  if not @try_writing(folder => storage.save(folder, seen, changed)) { return }
+  var superseded: Text? = none
+  if not @try_writing(folder => { superseded = storage.save(folder, seen, changed) }) { return }
   @experiment = changed
   @screen = :results
   @tab = 0
-  @tell(message, :good)
+  @tell(
+    message + if superseded is some(name) { "\n" + superseded_notice(name) } else { hint },
+    :good,
+  )
 }
 
 pub fn App.begin_change(edit self) { @screen = :planning(PlanForm.filled(@saved().plan())) }
@@ -118,7 +131,7 @@ pub fn App.begin_counts(edit self, today: Date) {
 pub fn App.save_counts(edit self, form: CountsForm, today: Date) {
   var changed = copy @saved()
   changed.record(form.to_counts(today))
-  @commit(changed, "The counts are saved. Press w to write the summary.")
+  @commit(changed, "The counts are saved.", hint: " Press w to write the summary.")
 }
 
 pub fn App.write_summary(edit self) {

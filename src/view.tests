@@ -366,6 +366,10 @@ fn User.with_summary_of_winner() -> User {
   user
 }
 
+fn read_if_there(name: Str) -> Text? {
+  io.read_text("acme/{name}") catch io.Error { reason: :missing, .. } { return none }
+}
+
 const lopsided = [(5000, 1500), (5000, 1520), (6000, 1700)]
 
 test "a save that changes the experiment sets its summary aside, and says where" {
@@ -387,6 +391,31 @@ test "a save that changes the experiment sets its summary aside, and says where"
   expect io.read_text("acme/summary-superseded-2.txt") == second
   expect io.list_names("acme")
     == ["experiment.json", "summary-superseded-1.txt", "summary-superseded-2.txt"]
+}
+
+test "if the summary can't be set aside, nothing is saved and the form stays" {
+  var user = User.with_summary_of_winner()
+  before = copy Fs.files
+  Fs.denied = [each("acme/summary.txt", "acme/summary-superseded-1.txt")]
+  screen = user.press(enter_counts("2026-12-14", lopsided))
+  expect screen.contains("Not saved: summary.txt can't be set aside") and Fs.files == before
+
+  Fs.denied = []
+  retried = user.press(save)
+  expect retried.contains("✗ Traffic split") and retried.contains("summary-superseded-1.txt")
+}
+
+test "wherever a save fails, the summary is still current, or a notice says where it went" {
+  var user = User.with_summary_of_winner()
+  (before, sent) = (storage.load("acme"), io.read_text("acme/summary.txt"))
+  fails_again = each(false, true)
+  Fs.failing_changes = [each(0..12)] + List.filled(if fails_again { 9 } else { 0 }, 0)
+  screen = user.press(enter_counts("2026-12-14", lopsided))
+
+  is_aside = not io.exists("acme/summary.txt")
+  expect read_if_there(if is_aside { "summary-superseded-1.txt" } else { "summary.txt" }) == sent
+  expect screen.contains("is now summary-superseded-1.txt") == is_aside
+  if storage.load("acme") != before { expect is_aside } else { expect fails_again or not is_aside }
 }
 
 test "an edit becomes an amendment if another window enters counts first" {
@@ -481,10 +510,6 @@ table Task | keys: Str {
   rename   | "p!\x13"
   resave   | "p\x13"
   mistype  | "p\r!\x13"
-}
-
-fn read_if_there(name: Str) -> Text? {
-  io.read_text("acme/{name}") catch io.Error { reason: :missing, .. } { return none }
 }
 
 test "whatever two windows save, summary.txt is current or gone, and each old one is kept" (
