@@ -418,6 +418,31 @@ test "wherever a save fails, the summary is still current, or a notice says wher
   if storage.load("acme") != before { expect is_aside } else { expect fails_again or not is_aside }
 }
 
+test "a winner that was waited for comes with a caution" {
+  var user = User.after_december(2)
+  month = [(10_000, 3000), (10_000, 3010), (10_000, 3170)]
+  screen = user.press(enter_counts("2026-12-31", month) + "w")
+  for text in [screen, io.read_text("acme/summary.txt")] {
+    expect text.contains("Winner: Alternative 2.")
+    expect unwrapped(text).contains(
+      "The counts run 17 days past the last day. Unless those days were needed to reach the "
+        + "sample, choosing when to stop raises the chance of a false winner."
+    )
+  }
+}
+
+test "the caution starts on the day after the last" {
+  var user = User.after_december(2)
+  if each(true, false) {
+    screen = unwrapped(user.press(enter_counts("2026-12-14", second_wins)))
+    expect screen.contains("Winner: Alternative 2.") and not screen.contains("past the last day")
+  } else {
+    close = [(5000, 1500), (5000, 1520), (5000, 1540)]
+    screen = unwrapped(user.press(enter_counts("2026-12-15", close)))
+    expect screen.contains("No clear winner.") and screen.contains("run 1 day past the last day.")
+  }
+}
+
 test "an edit becomes an amendment if another window enters counts first" {
   var counter = User.returning(day(8)), editor = User.new(day(8))
   _ = editor.press("p\r{clear}900")
