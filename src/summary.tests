@@ -1,3 +1,4 @@
+import ./counts { Counts }
 import ./plan { Plan }
 import ./samples { counts_through, day, experiment_through, second_wins, usual_plan }
 
@@ -54,6 +55,38 @@ test "the client is told if the winner came from running past the plan's end" {
   var experiment = experiment_through(14, no_difference)
   experiment.record(counts_through(21, second_wins))
   expect to_text(experiment).contains("The counts through 2027-03-14 had already completed")
+}
+
+// Counts for each verdict, and then for a short sample and an uneven split.
+const outcomes = [
+  [(5000, 1500), (5000, 1500), (5000, 1700)],
+  [(5000, 1500), (5000, 1700), (5000, 1700)],
+  [(5000, 1700), (5000, 1500), (5000, 1500)],
+  [(5000, 1500), (5000, 1500), (5000, 1500)],
+  [(4000, 1200), (4000, 1200), (4000, 1700)],
+  [(5000, 1500), (5000, 1500), (6000, 1700)],
+]
+
+type DaysPast = Int where -3 <= it <= 1200
+
+test "every verdict on late counts says how late they are, and nothing else does" (past: DaysPast) {
+  var experiment = experiment_through(each(1, 14), second_wins)
+  (plan, last_day) = each(
+    (usual_plan(), 14),
+    (Plan { ..usual_plan(), daily_visitors: 900 }, 21),
+    (Plan { ..usual_plan(), daily_visitors: 9000, start: day(4) }, 17),
+    (Plan { ..usual_plan(), start: day(-6) }, 14),
+  )
+  experiment.change_plan(plan, "", day(15))
+  outcome = each(0..6)
+  counts = counts_through(last_day + past, outcomes[outcome])
+  days_to_enter = each(0, 5)
+  experiment.record(Counts { ..counts, entered: day(last_day + past + days_to_enter) })
+
+  words = blocks.to_text(results(experiment)).replace("\n", " ")
+  is_due = past > 0 and outcome < 4
+  expect words.contains("choosing when to stop") == is_due
+  expect words.contains("The counts run {past.with_noun("day")} past the last day.") == is_due
 }
 
 test "totals from a new first day aren't a correction, and their days count from there" {
