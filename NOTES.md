@@ -1,7 +1,7 @@
 # Notes
 
 ## Open questions about the spec
-- **May a comparison run past its last day?** Assumed so, without limit. There's a caution only if earlier counts that completed the plan were entered, so waiting for a lead before entering any goes unremarked. The alternative is a caution on all late counts.
+None.
 
 ## Rules that must always hold
 1. No winner is declared before every page has its planned sample and the planned weeks are over.
@@ -23,6 +23,7 @@
 - Counts are running totals from the first day, through a day between that and today. If it's amended, the first day is the later of the original and the amended one. Today doesn't count toward the duration, since it isn't over.
 - The counts entered last are the ones that are judged. They're marked as a correction if their date isn't later than the last ones', or a total has gone down. Totals from a new first day are marked as that instead.
 - A verdict is still given, with a caution, if the plan was amended or was saved after its first day, if counts were corrected, or if earlier counts had already completed the original plan.
+- Every verdict on counts that run past the Duration check's last day has a caution, on the Results tab and in the summary. It says how many days past they run, counting the day that they run through even if it isn't over, and that unless those days were needed to reach the sample, choosing when to stop raises the chance of a false winner. A withheld verdict doesn't get it.
 - Differences are shown while the verdict is withheld, and are marked provisional.
 - Alternatives that tie for the highest rate are joint winners.
 - An amendment that adds an alternative needs a first day after the day that the last counts entered without it run through. While it's in the plan, no amendment can bring the first day back before that. The form refuses either, says why, and gives the earliest first day allowed. An alternative that has no counts can be taken out again.

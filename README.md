@@ -27,7 +27,8 @@ They keep their verdicts. So if an earlier version let you add an alternative la
 - **Which days are counted.** Totals are taken to run from the first day as it stood when they were entered, and no later amendment changes that. This leaves out a file that was edited by hand, and the first version's amendments, which are taken to come before all the counts. That the form asks for totals from that day is only tested.
 - **An added alternative.** No save credits it with a day that the last counts without it cover, unless the folder already did so for some alternative. A valid plan is refused just when it drops a counted alternative, or adds one or moves the first day back so as to include such a day. The day that it's refused with is the earliest allowed. That the form shows that day is only tested.
 - **Who wins.** The winners are just the alternatives that have the highest rate of those shown to be better: their whole interval, allowing for all the alternatives, is above zero, and their exact rate is above the current page's. If any is shown better, there's a winner. The current page wins just when all are shown worse in the same way, and otherwise there's no clear winner. Working out the intervals is only tested, which is why the exact rates are also compared on every verdict.
-- **What the client reads.** In the report behind the Results tab and the summary, the first sentence gives the verdict and names a sole winner, each check is ticked just when it's met, and the differences are called provisional just when the verdict is withheld. Each page's row has its own counts and the interval that the verdict used, and each amendment has a numbered paragraph. The rest of the wording is only tested, including the list of joint winners, the figures beside the ticks, the rates, the cautions and the plan's table. So is laying the report out on the screen and in the file.
+- **What the client reads.** In the report behind the Results tab and the summary, the first sentence gives the verdict and names a sole winner, each check is ticked just when it's met, and the differences are called provisional just when the verdict is withheld. Each page's row has its own counts and the interval that the verdict used, and each amendment has a numbered paragraph. The rest of the wording is only tested, including the list of joint winners, the figures beside the ticks, the rates, the words of the cautions and the plan's table. So is laying the report out on the screen and in the file.
+- **A late stop.** Every verdict on counts that run past the last day has a caution in that report, for just that many days. Its wording, and that no other result has it, are only tested.
 - **Sample and weeks.** Given (z₁ + z₂)², the sample is the formula's answer rounded up, and the weeks are the fewest in which the expected traffic reaches it. For every plan, both are what the first version gave, which src/first_version.stet records. That the z scores are the right ones is only tested.
 - **What you've saved.** No save, anywhere in the program, alters or removes counts or amendments, or changes the original plan once there are counts. Each accepted change after that is added as an amendment. A save replaces the file only if it holds what this window last saw, or what it's about to write. If a save or a summary fails, you get a notice. That the notice is drawn, that a saved file reads back the same, and that writing the summary leaves it alone, are only tested.
 - **An old summary.** A save changes the experiment only after it has moved `summary.txt` or found none. It removes no file, and replaces none but `experiment.json`. The new name, the notice, putting the summary back after a failure, and that another window can't write an old one meanwhile, are only tested. That last needs a disk that has file locks.
@@ -35,7 +36,7 @@ They keep their verdicts. So if an earlier version let you add an alternative la
 The proofs assume that Stet's standard library does what it says, and they don't rule out a crash.
 
 ## What else is only tested
-- That an old folder keeps its verdict. The rules above are proved, but not the statistics that feed them. So four files that the first version saved are opened again, and for each of 1 to 99 alternatives, a test fixes the exact install and visitor at which one experiment's verdict changes.
+- That an old folder keeps its verdict. The rules above are proved, but not the statistics that feed them. So five files that earlier versions saved are opened again, and for each of 1 to 99 alternatives, a test fixes the exact install and visitor at which one experiment's verdict changes.
 - The floating-point statistics: the z scores, the split check and the intervals are compared with published values, and the power and false alarms of five plans are added up outcome by outcome. The 80% and the 95% are approximate: the power can be 79.7%, and with under 100 visitors a page, false alarms can pass 6%.
 - Reading the numbers and dates that you type, and that a valid form is accepted.
 - A full disk, a power cut, a damaged file, and two windows that change the plan, save or write a summary at once.

@@ -22,6 +22,10 @@ pub spec fn first_day(experiment: Experiment) -> Int {
   max(experiment.original.start.day_number(), experiment.plan().start.day_number())
 }
 
+pub spec fn last_day(experiment: Experiment) -> Int {
+  first_day(experiment) + 7 * longer_weeks(experiment) - 1
+}
+
 // The latest totals run from the later start.
 pub spec fn is_counted_from_first_day(experiment: Experiment) -> Bool {
   experiment.counted_from(experiment.history.size - 1).day_number() == first_day(experiment)
@@ -29,8 +33,8 @@ pub spec fn is_counted_from_first_day(experiment: Experiment) -> Bool {
 
 // The longer duration's last day is counted, and was over when the counts were entered.
 pub spec fn reaches_last_day(experiment: Experiment, counts: Counts) -> Bool {
-  last_day = first_day(experiment) + 7 * longer_weeks(experiment) - 1
-  counts.through.day_number() >= last_day and counts.entered.day_number() > last_day
+  counts.through.day_number() >= last_day(experiment)
+    and counts.entered.day_number() > last_day(experiment)
 }
 
 pub spec fn has_duration(experiment: Experiment, counts: Counts) -> Bool {

@@ -26,12 +26,23 @@ fn is_correction(experiment: Experiment, index: Size) -> Bool {
   }
 }
 
+fn late_caution(days: Int) -> Text {
+  extra = if days == 1 { "that day was" } else { "those days were" }
+  "The counts run {days.with_noun("day")} past the last day. Unless {extra} needed to reach the "
+    + "sample, choosing when to stop raises the chance of a false winner."
+}
+
 // The results, with whatever the client should know before relying on them just below the verdict.
 pub fn results(experiment: Experiment) -> List<Block> {
   // It's the proved report, with nothing added but a caution.
   spec report = results_report.section(experiment)
   claim result == report
     or (result.get(1) is some(:paragraph(_, :caution)) and result.without(1) == report)
+
+  // No verdict on late counts goes without its caution.
+  claim if verdict.days_late(experiment) is some(days) {
+    result.get(1) is some(:paragraph(words, :caution)) and words.ends_with(late_caution(days))
+  }
 
   var cautions = List<Text>()
   if experiment.saved > experiment.original.start {
@@ -55,6 +66,8 @@ pub fn results(experiment: Experiment) -> List<Block> {
         + "again after that raises the chance of a false winner."
     )
   }
+
+  if verdict.days_late(experiment) is some(days) { cautions.push(late_caution(days)) }
 
   var section = results_report.section(experiment)
   if not cautions.is_empty() { section.insert(1, :paragraph(cautions.join(" "), :caution)) }

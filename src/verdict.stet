@@ -90,6 +90,22 @@ pub fn overran_from(experiment: Experiment) -> Date? {
   none
 }
 
+// If there's a verdict on counts that run past the last day, returns by how many days.
+pub fn days_late(experiment: Experiment) -> Int? {
+  claim if experiment.history.last() is some(counts) and rules.is_complete(experiment) {
+    past = counts.through.day_number() - rules.last_day(experiment)
+    if result is some(days) { days == past and past > 0 } else { past <= 0 }
+  } else {
+    result is none
+  }
+
+  counts = try experiment.history.last()
+  if not obstacles(experiment).is_empty() { return none }
+  needed = target(experiment)
+  days = time.days_between(needed.start, counts.through) + 1 - needed.days()
+  if days > 0 { days } else { none }
+}
+
 pub fn against_current(counts: Counts, alternative: Int) -> Difference? {
   difference.between(counts.tallies[0], counts.tallies[alternative], counts.alternatives())
 }
