@@ -1,6 +1,6 @@
 // Types into the built program, PROGRAM, on a terminal of its own, and checks what it draws.
 //
-// It takes the largest plan and the largest counts through to a summary.
+// It takes the largest plan and the largest counts through to a summary, and then supersedes that.
 import exec
 import io
 import net
@@ -47,6 +47,10 @@ fn main() {
   if not io.read_text("acme/summary.txt").contains("Winner: Alternative 99.") {
     panic("the summary doesn't name the winner")
   }
+
+  terminal.add("p again\x13".bytes)
+  wait_for(terminal, edit screen, "The old summary is now summary-superseded-1.txt")
+  if io.exists("acme/summary.txt") { panic("the old summary is still there") }
 
   terminal.add("q".bytes)
 
