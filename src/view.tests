@@ -335,7 +335,8 @@ test "a plan is accepted just when it keeps each counted page, and starts after 
   changes: [Change; 8],
 ) {
   var user = User.returning(day(20))
-  var planned = 2, counted = 0, first_day = 1, missed_through = Map<Int, Int>()
+  var planned = 2, counted = 0, original_start = 1, first_day = 1
+  var missed_through = Map<Int, Int>()
   for change in changes {
     match change {
       :replan(alternatives, start) => {
@@ -344,7 +345,8 @@ test "a plan is accepted just when it keeps each counted page, and starts after 
         screen = user.press(amend(alternatives, "{day(start)}"))
         expect screen.contains("Not saved.") == not is_allowed
         if is_allowed {
-          (planned, first_day) = (alternatives, max(1, start))
+          if counted == 0 { original_start = start }
+          (planned, first_day) = (alternatives, max(original_start, start))
         } else {
           _ = user.press(escape)
         }
