@@ -50,16 +50,15 @@ fn superseded_notice(name: Str) -> Text {
 // Returns whether `write` succeeded, and tells the user if it didn't.
 fn App.try_writing(
   edit self,
-  write: fn(
-    Path,
-  ) fails io.Error | json.Error | storage.ChangedElsewhere | storage.SummaryStuck | storage.SummaryLeftAside,
+  write: fn(Path) fails io.Error | json.Error | storage.ChangedElsewhere | storage.SummaryError,
 ) -> Bool {
   write(@folder) catch e {
     reason: Text = match e {
       io.Error(problem) => "{problem}"
       json.Error(problem) => "{storage.experiment_file} is damaged: {problem}"
-      storage.SummaryStuck(stuck) => "{storage.summary_file} can't be set aside: {stuck.problem}"
-      storage.SummaryLeftAside(left) => "{left.problem}\n{superseded_notice(left.name)}"
+      storage.SummaryError(:stuck(problem)) =>
+        "{storage.summary_file} can't be set aside: {problem}"
+      storage.SummaryError(:left_aside(problem, name)) => "{problem}\n{superseded_notice(name)}"
       storage.ChangedElsewhere(change) => {
         @catch_up(change.latest)
         "another window changed this experiment. Its changes are now loaded, so check them and try again."
@@ -87,10 +86,8 @@ fn App.commit(edit self, changed: Experiment, message: Str, hint: Str = "") {
   @experiment = changed
   @screen = :results
   @tab = 0
-  @tell(
-    message + if superseded is some(name) { "\n" + superseded_notice(name) } else { hint },
-    :good,
-  )
+  advice: Text = if superseded is some(name) { "\n" + superseded_notice(name) } else { hint }
+  @tell(message + advice, :good)
 }
 
 pub fn App.begin_change(edit self) { @screen = :planning(PlanForm.filled(@saved().plan())) }

@@ -13,11 +13,9 @@ const time_to_wait = 5s
 // Another run of the program has saved `latest` since this one read the folder.
 pub data ChangedElsewhere { latest: Experiment }
 
-// The summary couldn't be set aside, so nothing was saved.
-pub data SummaryStuck { problem: io.Error }
-
-// A save failed after it had set the summary aside as `name`, where that stays.
-pub data SummaryLeftAside { problem: io.Error, name: Text }
+pub type SummaryError =
+  | stuck(io.Error)             // it couldn't be set aside, so nothing was saved
+  | left_aside(io.Error, Text)  // the save failed later, and it stays under this name
 
 fn experiment_path(folder: Path) -> Path { "{folder}/{experiment_file}" }
 fn summary_path(folder: Path) -> Path { "{folder}/{summary_file}" }
@@ -63,14 +61,14 @@ pub fn save(folder: Path, seen: Experiment?, changed: Experiment) -> Text? {
 
   claim if succeeds { io.update returned _ }
 
-  // It changes the experiment only once summary.txt is gone, and moves nothing if there's no
-  // change.
+  // It changes the experiment only once summary.txt is gone.
   claim before io.update(_, _, _, _) {
     (last load returned latest and latest == changed)
       or io.exists(summary_path(folder)) returned false
       or (last io.rename_new(from, _, _) returned _ and from == summary_path(folder))
   }
 
+  // A save that changes nothing leaves the summary alone.
   claim before set_summary_aside(_) { last load returned latest and latest != changed }
 
   io.make_folders(folder)
@@ -85,7 +83,7 @@ pub fn save(folder: Path, seen: Experiment?, changed: Experiment) -> Text? {
     replace_experiment(folder, seen, changed)
   } catch io.Error(problem) {
     if superseded is some(name) and not put_summary_back(folder, name, found) {
-      fail SummaryLeftAside { problem, name }
+      fail SummaryError.left_aside(problem, name)
     }
 
     fail problem
@@ -130,7 +128,7 @@ fn set_summary_aside(folder: Path) -> Text? {
       io.rename_new(summary_path(folder), "{folder}/{name}", durable: false)
       return name
     } catch problem {
-      if problem.reason != :exists { fail SummaryStuck { problem } }
+      if problem.reason != :exists { fail SummaryError.stuck(problem) }
     }
 
     number += 1
