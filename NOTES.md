@@ -6,7 +6,7 @@ None.
 ## Rules that must always hold
 1. No winner is declared before every page has its planned sample and the planned weeks are over.
 2. No winner is declared when the traffic split fails its check.
-3. My sample size is never rounded down, and my whole weeks are enough to collect it.
+3. My sample size is never rounded down, and my whole weeks are enough to collect it. If an amended plan's traffic needs more weeks than the duration, I'm told how many.
 4. Once I've entered results, my original plan never changes. Every change appears beside it as an amendment.
 5. No amendment gets me a winner sooner than the original plan allowed.
 6. A winner is a page that the counts show to be better, allowing for how many alternatives I tried.
@@ -14,11 +14,20 @@ None.
 8. A folder that I've saved has the same sample, weeks and verdict when a later version opens it. This comes first, even where an earlier version named a winner on too few days.
 9. An alternative that I add after entering counts never gets credit for a day that my last counts without it cover.
 10. Once I've saved a change, `summary.txt` never shows the experiment as it was before, and no save destroys a summary.
+11. A verdict never rests on totals that include a day that my last counts under other shares cover. Rule 8 comes first where an earlier version added an alternative too late.
+12. No amendment changes whether counts that I've already entered pass the split.
+13. With equal shares, every sample, duration and verdict is what it was before shares could be unequal.
 
 ## Other rules
-- No amendment makes a winner easier to declare. Results must meet both the original plan and the plan as now amended: the larger sample, and the longer duration counted from the later start. An alternative that has counts can't be dropped. Only the latest amendment binds, so a stricter one can be taken back.
+- No amendment makes a winner easier to declare. Results must meet both the original plan and the plan as now amended: the larger of their samples for the current page, the larger of their samples for an alternative, and the longer duration counted from the later start. An alternative that has counts can't be dropped. Only the latest amendment binds, so a stricter one can be taken back.
 - A change before any counts replaces the plan, and the summary gives the day on which it was saved.
 - The smallest improvement is relative: 10% on a rate of 30% means 33%. The form shows both rates.
+- The alternatives divide "Traffic to alternatives %" equally, and the current page has the rest. Blank means equal shares. A number that gives exactly equal shares is the same shares as blank, though it's kept as typed, and changing one to the other is listed as an amendment.
+- Each page is held to its own sample, and the weeks are the fewest in which every page's share of the daily visitors reaches it. A plan that needs over 10¹⁵ visitors on a page is refused, with the reason.
+- With unequal shares, the form shows both shares, both samples and the weeks that equal shares would take. In an amendment, those weeks allow for the original plan's samples and duration too. At 80 by 24, the field being typed in, the samples, the weeks and any refusal are visible together.
+- If the original plan, the amended plan or the last counts have unequal shares, the Sample check gives both the current page and the least visited alternative.
+- The split is tested against the shares that were planned when the counts were entered. If those are unequal, or it fails, the results give each page's planned and actual share. With no visitors, the actual share is "n/a". Shares are shown to two decimals, with halves rounded up, but used exactly.
+- If the amended plan's traffic needs more whole weeks than the duration to reach the samples, the form, the Plan tab and the summary say how many. The Duration check doesn't wait for them.
 - The error rates are fixed: 95% confidence across all comparisons, 80% power for each, and p < 0.001 to fail the traffic split.
 - Counts are running totals from the first day, through a day between that and today. If it's amended, the first day is the later of the original and the amended one. Today doesn't count toward the duration, since it isn't over.
 - The counts entered last are the ones that are judged. They're marked as a correction if their date isn't later than the last ones', or a total has gone down. Totals from a new first day are marked as that instead.
@@ -27,10 +36,11 @@ None.
 - Differences are shown while the verdict is withheld, and are marked provisional.
 - Alternatives that tie for the highest rate are joint winners.
 - An amendment that adds an alternative needs a first day after the day that the last counts entered without it run through. While it's in the plan, no amendment can bring the first day back before that. The form refuses either, says why, and gives the earliest first day allowed. An alternative that has no counts can be taken out again.
-- Where an earlier version added an alternative too late, an amendment can keep the first day or put it off, but can't bring it back.
+- An amendment that changes any page's share, as adding or taking out an alternative does, needs a first day after the day that the last counts entered under other shares than the new ones run through. While those shares stand, no amendment can bring the first day back before that. Shares that have no counts can be taken back. The form gives the earliest first day that all the rules allow, and the reason for the rule that sets it, which in a tie is the added alternative.
+- Where an earlier version added an alternative too late, an amendment that keeps the shares can keep the first day or put it off, but can't bring it back.
 - After an alternative is added, there's no winner until new counts include it. After the first day moves, there's none until there are totals from that day.
 - A save that changes the experiment first sets an existing `summary.txt` aside, unchanged, as `summary-superseded-N.txt`, with the lowest free N from 1. A notice names that file, and says to press `w`. If it can't be set aside, nothing is saved, a notice says so, and what was typed stays.
 - A save that's refused, or changes nothing, leaves the summary alone. One that then meets a disk error puts it back if it can and the experiment is unchanged, and otherwise says where it is.
 - `summary.txt` is written only when `w` is pressed, which replaces it. In it, a pasted tab is a space, and any other control character or direction mark is U+FFFD.
 - If another window has saved meanwhile, a save or a summary is refused and that window's changes are loaded. What was typed stays, to be saved again, except for totals whose first day has moved. The plan's fields that weren't edited take that window's values.
-- A plan has 1 to 99 alternatives, percentages have two decimal places at most, and visitors go up to 10¹⁵. A comma is accepted only between the thousands of a whole number.
+- A plan has 1 to 99 alternatives, their traffic is 1 to 99%, percentages have two decimal places at most, and visitors go up to 10¹⁵. A comma is accepted only between the thousands of a whole number.
