@@ -31,13 +31,15 @@ pub fn align(rows: [List<Text>]) -> Text {
 // A name or a reason may have been pasted from anywhere.
 fn printable(words: Str) -> Text { printf.replace_control_chars(words.replace("\t", " ")) }
 
+fn wrap(words: Str) -> Text {
+  wrapping.at_spaces(words, text_width, word => F64(unicode.display_width(word))).join("\n")
+}
+
 fn Block.to_text(self) -> Text {
   match self {
     :heading(title) => printable(title) + "\n" + "-".repeat(unicode.display_width(printable(title)))
-    :paragraph(words, _) => wrapping
-      .at_spaces(printable(words), text_width, word => F64(unicode.display_width(word)))
-      .join("\n")
-    :checklist(checks) => checks.map(check => check.line()).join("\n")
+    :paragraph(words, _) => wrap(printable(words))
+    :checklist(checks) => checks.map(check => wrap(check.line())).join("\n")
     :grid(rows) => align(rows)
   }
 }

@@ -23,11 +23,14 @@ pub fn Counts.alternatives(self) -> Alternatives { @tallies.size - 1 }
 
 pub fn Counts.total_visitors(self) -> Int { @tallies.sum(tally => tally.visitors) }
 
-pub fn Counts.fewest_visitors(self) -> Int {
-  claim @tallies.all(tally => tally.visitors >= result)
-  claim @tallies.any(tally => tally.visitors == result)
+pub fn Counts.current_visitors(self) -> Int { @tallies[0].visitors }
 
-  smallest = @tallies.min_by(tally => tally.visitors) else panic("there are at least two pages")
+// The visitors of the least visited alternative.
+pub fn Counts.alternative_visitors(self) -> Int {
+  claim @tallies[1..].all(tally => tally.visitors >= result)
+  claim @tallies[1..].any(tally => tally.visitors == result)
+
+  smallest = @tallies[1..].min_by(tally => tally.visitors) else panic("there's an alternative")
   smallest.visitors
 }
 

@@ -55,14 +55,15 @@ fn likely_installs(visitors: Int, rate: F64) -> List<(Int, F64)> {
   outcomes
 }
 
-// The chance that an alternative with this true rate is found better, at the plan's sample.
+// The chance that an alternative with this true rate is found better, at the plan's samples.
 fn chance_found_better(plan: Plan, true_rate: F64) -> F64 {
-  sample = plan.sample()
-  outcomes = likely_installs(sample, true_rate)
+  needed = plan.samples()
+  current_rate = F64(plan.install_rate.units) / 1e4
+  outcomes = likely_installs(needed.alternative, true_rate)
   var total = 0.0
-  for (current, current_chance) in likely_installs(sample, F64(plan.install_rate.units) / 1e4) {
+  for (current, current_chance) in likely_installs(needed.current, current_rate) {
     for (installs, chance) in outcomes {
-      found = compare((current, sample), (installs, sample), plan.alternatives)
+      found = compare((current, needed.current), (installs, needed.alternative), plan.alternatives)
       if found.low > 0.0 { total += current_chance * chance }
     }
   }

@@ -66,6 +66,11 @@ pub fn Experiment.plan(self) -> read Plan {
   latest(@original, @amendments)
 }
 
+// Whether everything that the verdict looks at has equal shares.
+pub fn Experiment.has_equal_shares(self) -> Bool {
+  @original.shares().is_equal() and @plan().shares().is_equal()
+}
+
 // An amendment can put off the first day, but can't bring in traffic from before the original one.
 pub fn later_start(original: Plan, amended: Plan) -> Date {
   if time.days_between(original.start, amended.start) > 0 { amended.start } else { original.start }

@@ -26,7 +26,8 @@ fn reopen(contents: [u8]) -> (Int, Int, Verdict) {
   io.save("acme/experiment.json", contents)
   experiment = storage.load("acme") else panic("the file wasn't found")
   target = verdict.target(experiment)
-  (target.sample, target.weeks, verdict.decide(experiment))
+  expect experiment.plan().traffic is none and target.samples.is_equal()
+  (target.samples.current, target.weeks, verdict.decide(experiment))
 }
 
 test "the first version's folders open with the same sample, weeks and verdict" {

@@ -3,7 +3,7 @@ import sockets { FakeSignals }
 import system { FakeDisk, FakeEnv, FakeLog, FakeStdin, FakeStdout }
 import tasks
 import unix { FakeTerminal }
-import ./samples { day, usual_plan }
+import ./samples { day, on_each_page, usual_plan }
 
 with Env = FakeEnv { vars: Map(), arguments: ["acme"] },
   Fs, Disk, FileInfo, FileControl = FakeDisk.new(),
@@ -19,7 +19,7 @@ test "a plan is saved, q quits, and the terminal is put back" {
   Stdin.after(1s, "\r1000\r30\r10\r2\x13")
   Stdin.after(2s, "q")
   expect main() == 0 and Terminal.mode is :normal
-  expect storage.load("acme")?.original.sample() == 4558
+  expect storage.load("acme")?.original.samples() == on_each_page(4558)
 }
 
 test "a window that's left open gives its winner only after local midnight on the last day" {

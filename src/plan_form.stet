@@ -3,24 +3,26 @@ import time { Date }
 import unicode
 import ./fields { Problem }
 import ./plan { Improvement, InstallRate, Plan, is_reachable, max_visitors }
+import ./shares { Traffic }
 import ./stats { max_alternatives }
 
-pub table Field  | label: Str               | hint: Str {
-  title          | "Name"                   | "optional, for the summary"
-  daily_visitors | "Daily visitors"         | "to all of the pages together"
-  install_rate   | "Current install rate %" | "installs per 100 visitors"
-  improvement    | "Smallest improvement %" | "relative: 10 takes 30% to 33%"
-  alternatives   | "Alternatives"           | "besides the current page"
-  start          | "First day"              | "YYYY-MM-DD"
+pub table Field  | label: Str                  | hint: Str {
+  title          | "Name"                      | "optional, for the summary"
+  daily_visitors | "Daily visitors"            | "to all the pages together"
+  install_rate   | "Current install rate %"    | "installs per 100 visitors"
+  improvement    | "Smallest improvement %"    | "relative: 10 takes 30 to 33"
+  alternatives   | "Alternatives"              | "besides the current page"
+  traffic        | "Traffic to alternatives %" | "blank for equal shares"
+  start          | "First day"                 | "YYYY-MM-DD"
 }
 
 pub fn Field.problem(self, message: Str) -> Problem { Problem { field: @name, message } }
 
 // `texts` has an entry for each Field. Only an amendment has a reason.
-pub data PlanForm { texts: [Text; 6], reason: Text = "" }
+pub data PlanForm { texts: [Text; 7], reason: Text = "" }
 
 pub fn PlanForm.blank(today: Date) -> PlanForm {
-  PlanForm { texts: ["", "", "", "", "", "{today}"] }
+  PlanForm { texts: ["", "", "", "", "", "", "{today}"] }
 }
 
 pub fn PlanForm.filled(plan: Plan) -> PlanForm {
@@ -31,6 +33,7 @@ pub fn PlanForm.filled(plan: Plan) -> PlanForm {
       plan.install_rate.text().without_trailing_zeros(),
       plan.improvement.text().without_trailing_zeros(),
       "{plan.alternatives}",
+      plan.traffic.map(traffic => traffic.text().without_trailing_zeros()) else "",
       "{plan.start}",
     ],
   }
@@ -51,6 +54,18 @@ fn read_rate(typed: Str) -> InstallRate? { InstallRate.of(try fields.percent(typ
 fn read_improvement(typed: Str, rate: InstallRate) -> Improvement? {
   improvement = try Improvement.of(try fields.percent(typed))
   if is_reachable(rate, improvement) { improvement } else { none }
+}
+
+// Returns none if it's blank.
+fn read_traffic(typed: Str) -> Traffic? {
+  if typed.is_empty() { return none }
+  if fields.percent(typed) is some(percent) and Traffic.of(percent) is some(traffic) {
+    return traffic
+  }
+
+  fail Field.traffic.problem(
+    "Enter the traffic to alternatives from 1 to 99, to two places at most, or leave it blank."
+  )
 }
 
 // Fails with the first field that's wrong.
@@ -78,7 +93,16 @@ pub fn PlanForm.to_plan(self) -> Plan {
       "Enter a number of alternatives from 1 to {max_alternatives}."
     )
 
+  traffic = read_traffic(@typed(:traffic))
   start =
     Date.parse(@typed(:start)) else fail Field.start.problem("Enter the first day as YYYY-MM-DD.")
-  Plan { name: @typed(:title), daily_visitors, install_rate, improvement, alternatives, start }
+  Plan {
+    name: @typed(:title),
+    daily_visitors,
+    install_rate,
+    improvement,
+    alternatives,
+    traffic,
+    start,
+  }
 }

@@ -21,6 +21,13 @@ const mistakes: List<(Field, Text)> = [
   (:improvement, "1e15"),
   (:alternatives, "0"),
   (:alternatives, "100"),
+  (:traffic, "0"),
+  (:traffic, "0.99"),
+  (:traffic, "99.01"),
+  (:traffic, "100"),
+  (:traffic, "12.345"),
+  (:traffic, "half"),
+  (:traffic, "%"),
   (:start, "2027-02-30"),
 ]
 
@@ -35,4 +42,13 @@ test "a mistake names its field" {
 
     panic("{text} was accepted")
   }
+}
+
+test "the traffic takes 1 to 99, or a blank" {
+  (typed, units) = each(("1", 100), ("37.5", 3750), ("99 %", 9900))
+  var form = PlanForm.filled(usual_plan())
+  form.texts[Int(Field.traffic)] = typed
+  expect form.to_plan().traffic?.units == units
+  form.texts[Int(Field.traffic)] = " "
+  expect form.to_plan().traffic is none
 }

@@ -13,34 +13,67 @@ fn last_day(start: Date, weeks: Int) -> Text {
 
 pub fn dates(target: Target) -> Text { "{target.start} to {last_day(target.start, target.weeks)}" }
 
-// The sample and the duration that a verdict waits for.
-pub fn requirements(experiment: Experiment) -> Text {
-  target = verdict.target(experiment)
-  "{target.sample.with_commas()} visitors on each of {experiment.plan().pages()} pages, "
-    + "and {target.weeks.with_noun("week")} ({dates(target)})"
+pub fn each_alternative(plan: Plan) -> Text {
+  if plan.alternatives == 1 {
+    "the alternative"
+  } else {
+    "each of the {plan.alternatives} alternatives"
+  }
 }
 
-// Each thing that's shown about a plan, apart from its name, as a label and a value.
-fn facts(plan: Plan) -> List<(Text, Text)> {
+// The samples and the duration that a verdict waits for.
+pub fn requirements(experiment: Experiment) -> Text {
+  target = verdict.target(experiment)
+  current = target.samples.current.with_commas()
+  visitors: Text = if target.samples.is_equal() {
+    "{current} visitors on each of {experiment.plan().pages()} pages"
+  } else {
+    "{current} visitors on the current page, {target.samples.alternative.with_commas()} on "
+      + each_alternative(experiment.plan())
+  }
+
+  "{visitors}, and {target.weeks.with_noun("week")} ({dates(target)})"
+}
+
+fn sample_facts(plan: Plan, beside: Plan) -> List<(Text, Text)> {
+  (shares, samples) = (plan.shares(), plan.samples())
+  if shares.is_equal() and beside.shares().is_equal() {
+    return [("Sample per page", samples.current.with_commas())]
+  }
+
   [
+    ("Current page's share", percent(shares.current_percent())),
+    ("Each alternative's share", percent(shares.alternative_percent())),
+    ("Current page's sample", samples.current.with_commas()),
+    ("Each alternative's sample", samples.alternative.with_commas()),
+  ]
+}
+
+// Each thing that's shown about a plan, apart from its name, as a label and a value. Two plans that
+// are shown beside each other get the same labels.
+fn facts(plan: Plan, beside: Plan) -> List<(Text, Text)> {
+  var found: List<(Text, Text)> = [
     ("Daily visitors", plan.daily_visitors.with_commas()),
     ("Current install rate", percent(plan.install_rate)),
     ("Smallest improvement", percent(plan.improvement)),
     ("Alternatives", "{plan.alternatives}"),
+    ("Traffic to alternatives", plan.traffic.map(traffic => percent(traffic)) else "equal shares"),
     ("First day", "{plan.start}"),
     ("Improved install rate", percent(plan.improved_rate())),
-    ("Sample per page", plan.sample().with_commas()),
-    ("Duration", plan.weeks().with_noun("week")),
-    ("Last day", last_day(plan.start, plan.weeks())),
   ]
+  found += sample_facts(plan, beside)
+  found.push(("Duration", plan.weeks().with_noun("week")))
+  found.push(("Last day", last_day(plan.start, plan.weeks())))
+  found
 }
 
 fn side_by_side(experiment: Experiment) -> Block {
+  (original, amended) = (experiment.original, experiment.plan())
   var rows: List<List<Text>> = [["", "Original"]]
-  for (label, value) in facts(experiment.original) { rows.push([label, value]) }
+  for (label, value) in facts(original, beside: amended) { rows.push([label, value]) }
   if not experiment.amendments.is_empty() {
     rows[0].push("As amended")
-    for index, (_, value) in facts(experiment.plan()) {
+    for index, (_, value) in facts(amended, beside: original) {
       edit row = rows[index + 1]
       row.push(if value == row[1] { "same" } else { value })
     }
@@ -55,8 +88,8 @@ fn describe(amendment: Amendment, before: Plan) -> Text {
     sentences.push("Name: \"{before.name}\" → \"{amendment.plan.name}\".")
   }
 
-  old_facts = facts(before)
-  for index, (label, value) in facts(amendment.plan) {
+  old_facts = facts(before, beside: amendment.plan)
+  for index, (label, value) in facts(amendment.plan, beside: before) {
     old_value = old_facts[index].1
     if value != old_value { sentences.push("{label}: {old_value} → {value}.") }
   }

@@ -1,4 +1,4 @@
-import ./samples { day, experiment_through, second_wins, usual_plan }
+import ./samples { day, experiment_through, plan_at, second_wins, usual_plan }
 
 test "amendments appear beside the original plan, each with what it changed" {
   var experiment = experiment_through(14, second_wins)
@@ -12,16 +12,17 @@ test "amendments appear beside the original plan, each with what it changed" {
     it and the amended plan takes 4,558 visitors on each of 3 pages, and 3 weeks
     (2027-03-01 to 2027-03-21).
 
-                             Original  As amended
-    Daily visitors              1,000         800
-    Current install rate          30%        same
-    Smallest improvement          10%        same
-    Alternatives                    2        same
-    First day              2027-03-01        same
-    Improved install rate         33%        same
-    Sample per page             4,558        same
-    Duration                  2 weeks     3 weeks
-    Last day               2027-03-14  2027-03-21
+                                 Original  As amended
+    Daily visitors                  1,000         800
+    Current install rate              30%        same
+    Smallest improvement              10%        same
+    Alternatives                        2        same
+    Traffic to alternatives  equal shares        same
+    First day                  2027-03-01        same
+    Improved install rate             33%        same
+    Sample per page                 4,558        same
+    Duration                      2 weeks     3 weeks
+    Last day                   2027-03-14  2027-03-21
 
     Amendment 1, 2027-03-15. Daily visitors: 1,000 → 800. Duration: 2 weeks → 3
     weeks. Last day: 2027-03-14 → 2027-03-21. Reason: Ads were paused
@@ -40,6 +41,7 @@ test "a change to any one field shows" (other: Plan) {
     Plan { ..usual, install_rate: 30.01 },
     Plan { ..usual, improvement: 10.01 },
     Plan { ..usual, alternatives: other.alternatives },
+    Plan { ..usual, traffic: other.traffic },
     Plan { ..usual, start: other.start },
   )
   expect describe(Amendment { made: day(1), reason: "", plan }, usual).contains("→")
@@ -48,4 +50,36 @@ test "a change to any one field shows" (other: Plan) {
 
 test "a plan may outlast the calendar" {
   expect last_day(day(1), 1_000_000_000_000_000) == "after the year 9999"
+}
+
+fn words_of(experiment: Experiment) -> Text {
+  blocks.to_text(section(experiment)).words().list().join(" ")
+}
+
+test "a plan with unequal shares gives both shares and both samples" {
+  experiment = Experiment.new(plan_at(2, 50), day(0))
+  expect words_of(experiment).contains(
+    each(
+      "Traffic to alternatives 50%",
+      "Current page's share 50% Each alternative's share 25%",
+      "Current page's sample 6,837 Each alternative's sample 3,419",
+    )
+  )
+  expect requirements(experiment).starts_with(
+    "6,837 visitors on the current page, 3,419 on each of the 2 alternatives, and 2 weeks"
+  )
+}
+
+test "an amendment to equal shares is shown beside the unequal ones" {
+  var experiment = experiment_through(7, [(6300, 1890), (700, 230)], plan_at(1, 10))
+  experiment.change_plan(Plan { ..plan_at(1, 50), start: day(8) }, "", day(8))
+  expect words_of(experiment).contains(
+    each(
+      "takes 18,818 visitors on the current page, 3,764 on the alternative, and 3 weeks",
+      "Current page's share 90% 50% Each alternative's share 10% 50%",
+      "Current page's sample 18,818 3,764 Each alternative's sample 2,091 3,764",
+      "Traffic to alternatives: 10% → 50%.",
+      "Each alternative's sample: 2,091 → 3,764. Duration: 3 weeks → 2 weeks.",
+    )
+  )
 }

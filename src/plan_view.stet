@@ -1,9 +1,9 @@
 // The planning form, which shows how long the comparison must run as it's filled in.
 import extra/term_ui as ui
 import ./experiment { Experiment }
-import ./plan { Plan }
+import ./plan { Plan, Samples }
 import ./plan_form { Field, PlanForm }
-import ./plan_report { dates, percent }
+import ./plan_report { dates, each_alternative, percent }
 import ./verdict
 import ./widgets { FormOutcome }
 
@@ -53,7 +53,7 @@ pub fn show(edit form: PlanForm, experiment: Experiment?) -> FormOutcome {
 
 fn field_row(order: [Text], index: Int, label: Str, edit value: Text, hint: Str) {
   ui.row(gap: 1, () => {
-    widgets.field_label(label, ui.has_focus(order[index]))
+    widgets.field_label(label, ui.has_focus(order[index]), width: :fixed(25))
     widgets.input(order, index, edit value)
     ui.label(hint, style: widgets.dim, width: :fill)
   })
@@ -66,21 +66,39 @@ fn preview(form: PlanForm, original: Plan?) {
   }
 
   target = verdict.Target.new(original else plan, plan)
-  chance = if target.sample > plan.sample() { "more than an 80% chance" } else { "an 80% chance" }
   ui.column(() => {
     ui.text(
       "Run it for {target.weeks.with_noun("week")}: {dates(target)}",
       style: widgets.style_of(:good),
     )
+    ui.text(sample_words(plan, target.samples))
     ui.text(
-      "Each of the {plan.pages()} pages needs {target.sample.with_commas()} visitors, or "
-        + "{(target.sample * plan.pages()).with_commas()} in all."
-    )
-    ui.text(
-      "That gives {chance} of finding a rise from {percent(plan.install_rate)} to "
-        + "{percent(plan.improved_rate())}, with 95% confidence across "
-        + "{plan.alternatives.with_noun("comparison")}.",
+      "That gives {chance(plan, target.samples)} of finding a rise from "
+        + "{percent(plan.install_rate)} to {percent(plan.improved_rate())}, with 95% confidence "
+        + "across {plan.alternatives.with_noun("comparison")}.",
       style: widgets.dim,
     )
   })
+}
+
+fn sample_words(plan: Plan, needed: Samples) -> Text {
+  shares = plan.shares()
+  if shares.is_equal() and needed.is_equal() {
+    "Each of the {plan.pages()} pages needs {needed.current.with_commas()} visitors, or "
+      + "{(needed.current * plan.pages()).with_commas()} in all."
+  } else {
+    "With {percent(shares.current_percent())} of the traffic, the current page needs "
+      + "{needed.current.with_commas()} visitors.\n"
+      + "With {percent(shares.alternative_percent())}, {each_alternative(plan)} needs "
+      + "{needed.alternative.with_commas()}."
+  }
+}
+
+fn chance(plan: Plan, needed: Samples) -> Text {
+  is_raised = needed != plan.samples()
+  if plan.shares().is_equal() {
+    if is_raised { "more than an 80% chance" } else { "an 80% chance" }
+  } else {
+    if is_raised { "roughly an 80% chance or more" } else { "roughly an 80% chance" }
+  }
 }

@@ -69,16 +69,31 @@ fn headline(experiment: Experiment) -> Block {
   }
 }
 
+fn progress(reached: Int, needed: Int) -> Text {
+  "{reached.with_commas()} of {needed.with_commas()}"
+}
+
+fn sample_words(experiment: Experiment, counts: Counts) -> Text {
+  needed = verdict.target(experiment).samples
+  is_uncounted = verdict.obstacles(experiment).has(:uncounted_page)
+  current = counts.current_visitors()
+  alternative = if is_uncounted { 0 } else { counts.alternative_visitors() }
+  if experiment.has_equal_shares() {
+    "{progress(min(current, alternative), needed.current)} visitors on the least visited page"
+  } else {
+    "{progress(current, needed.current)} visitors on the current page, and "
+      + "{progress(alternative, needed.alternative)} on the least visited alternative"
+  }
+}
+
 fn checks(experiment: Experiment, counts: Counts) -> Block {
   proved require experiment.history.last() == counts
   claim report_rules.is_checklist(result, experiment, counts)
 
   target = verdict.target(experiment)
   obstacles = verdict.obstacles(experiment)
-  fewest = if obstacles.has(:uncounted_page) { 0 } else { counts.fewest_visitors() }
   full_days = if obstacles.has(:moved_start) { 0 } else { counts.full_days(target.start) }
-  days = "{full_days.with_commas()} of {target.days().with_commas()}"
-  sample = "{fewest.with_commas()} of {target.sample.with_commas()}"
+  days = progress(full_days, target.days())
   split: Text = if counts.has_even_split() {
     "no sign of uneven traffic (p = {counts.split_p_value().to_fixed(3)})"
   } else {
@@ -88,7 +103,7 @@ fn checks(experiment: Experiment, counts: Counts) -> Block {
   :checklist([
     Check {
       is_met: not obstacles.has(:short_sample) and not obstacles.has(:uncounted_page),
-      words: "Sample: {sample} visitors on the least visited page.",
+      words: "Sample: {sample_words(experiment, counts)}.",
     },
     Check {
       is_met: not obstacles.has(:short_duration) and not obstacles.has(:moved_start),

@@ -1,5 +1,5 @@
 import ./plan { Plan, max_visitors }
-import ./samples { day, experiment_through, second_wins, usual_plan }
+import ./samples { day, experiment_through, plan_at, second_wins, usual_plan }
 
 fn report(experiment: Experiment) -> Text { blocks.to_text(section(experiment)) }
 
@@ -97,3 +97,11 @@ test "the words never name a winner early, or on a lopsided split" (
 }
 
 test "any experiment can be reported" (experiment: Experiment) { _ = report(experiment) }
+
+test "with unequal shares, the Sample check gives the current page and the least visited alternative" {
+  text = report(experiment_through(14, [(7000, 0), (3500, 0), (3418, 0)], plan_at(2, 50)))
+  expect text.contains(
+    "✗ Sample: 7,000 of 6,837 visitors on the current page, and 3,418 of 3,419 on\n"
+      + "the least visited alternative.\n"
+  )
+}

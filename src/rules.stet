@@ -3,19 +3,26 @@
 import ./counts { Counts, Tally }
 import ./difference { Difference }
 import ./experiment { Experiment }
+import ./plan { Plan }
 
-pub spec fn larger_sample(experiment: Experiment) -> Int {
-  max(experiment.original.sample(), experiment.plan().sample())
+// Each page that's counted has the sample that this plan gives a page of its kind.
+pub spec fn meets_samples(counts: Counts, plan: Plan) -> Bool {
+  counts.tallies[0].visitors >= plan.samples().current
+    and counts.tallies[1..].all(tally => tally.visitors >= plan.samples().alternative)
+}
+
+pub spec fn meets_larger_samples(experiment: Experiment, counts: Counts) -> Bool {
+  meets_samples(counts, experiment.original) and meets_samples(counts, experiment.plan())
 }
 
 pub spec fn longer_weeks(experiment: Experiment) -> Int {
   max(experiment.original.weeks(), experiment.plan().weeks())
 }
 
-// Every page is counted, and has the larger of the original and the amended sample.
+// Every page is counted, and has the larger of its original and its amended sample.
 pub spec fn has_sample(experiment: Experiment, counts: Counts) -> Bool {
   counts.tallies.size == experiment.plan().alternatives + 1
-    and every tally in counts.tallies { tally.visitors >= larger_sample(experiment) }
+    and meets_larger_samples(experiment, counts)
 }
 
 pub spec fn first_day(experiment: Experiment) -> Int {

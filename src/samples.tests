@@ -2,7 +2,9 @@
 import time { Date }
 import ./counts { Counts, Tally }
 import ./experiment { Experiment }
-import ./plan { Plan }
+import ./plan { Plan, Samples }
+import ./shares { Traffic }
+import ./stats { Alternatives }
 
 // Day 1 is the day on which `usual_plan` starts.
 pub fn day(number: Int) -> Date {
@@ -21,6 +23,12 @@ pub fn usual_plan() -> Plan {
   }
 }
 
+pub fn plan_at(alternatives: Alternatives, traffic: Traffic) -> Plan {
+  Plan { ..usual_plan(), alternatives, traffic }
+}
+
+pub fn on_each_page(sample: Int) -> Samples { Samples { current: sample, alternative: sample } }
+
 // Each page's (visitors, installs) through this day, as entered on the next.
 pub fn counts_through(last_day: Int, pages: [(Int, Int)]) -> Counts {
   Counts {
@@ -30,9 +38,13 @@ pub fn counts_through(last_day: Int, pages: [(Int, Int)]) -> Counts {
   }
 }
 
-// The usual plan, with one set of counts.
-pub fn experiment_through(last_day: Int, pages: [(Int, Int)]) -> Experiment {
-  var experiment = Experiment.new(usual_plan(), day(0))
+// A plan with one set of counts.
+pub fn experiment_through(
+  last_day: Int,
+  pages: [(Int, Int)],
+  plan: Plan = usual_plan(),
+) -> Experiment {
+  var experiment = Experiment.new(plan, day(0))
   experiment.record(counts_through(last_day, pages))
   experiment
 }

@@ -3,11 +3,11 @@ import time { Date }
 import ./counts { Counts, Tally }
 import ./difference { Difference }
 import ./experiment { Experiment, later_start }
-import ./plan { Plan }
+import ./plan { Plan, Samples }
 import ./rules
 
-// What the counts have to reach: `sample` visitors on every page, and `weeks` from `start`.
-pub data Target { sample: Int, weeks: Int, start: Date }
+// What the counts have to reach: each page's sample, and `weeks` from `start`.
+pub data Target { samples: Samples, weeks: Int, start: Date }
 
 pub type Obstacle =
   | no_counts
@@ -25,8 +25,12 @@ pub type Verdict =
 
 // Whoever amends a plan has seen results, so an amendment can raise the target but can't lower it.
 pub fn Target.new(original: Plan, amended: Plan) -> Target {
+  (before, after) = (original.samples(), amended.samples())
   Target {
-    sample: max(original.sample(), amended.sample()),
+    samples: Samples {
+      current: max(before.current, after.current),
+      alternative: max(before.alternative, after.alternative),
+    },
     weeks: max(original.weeks(), amended.weeks()),
     start: later_start(original, amended),
   }
@@ -38,10 +42,15 @@ pub fn target(experiment: Experiment) -> Target {
 
 pub fn Target.days(self) -> Int { 7 * @weeks }
 
+fn has_samples(counts: Counts, needed: Samples) -> Bool {
+  counts.current_visitors() >= needed.current
+    and counts.alternative_visitors() >= needed.alternative
+}
+
 fn failed_checks(counts: Counts, needed: Target) -> List<Obstacle> {
   var found = List<Obstacle>()
   if not counts.has_even_split() { found.push(:uneven_split) }
-  if counts.fewest_visitors() < needed.sample { found.push(:short_sample) }
+  if not has_samples(counts, needed.samples) { found.push(:short_sample) }
   if counts.full_days(needed.start) < needed.days() { found.push(:short_duration) }
   found
 }
@@ -53,8 +62,7 @@ pub fn obstacles(experiment: Experiment) -> List<Obstacle> {
   claim if experiment.history.last() is some(counts) {
     not result.has(:no_counts)
       and result.has(:uncounted_page) == (counts.tallies.size <= experiment.plan().alternatives)
-      and result.has(:short_sample)
-        == counts.tallies.any(tally => tally.visitors < rules.larger_sample(experiment))
+      and result.has(:short_sample) == not rules.meets_larger_samples(experiment, counts)
       and result.has(:moved_start) == not rules.is_counted_from_first_day(experiment)
       and result.has(:short_duration) == not rules.reaches_last_day(experiment, counts)
       and result.has(:uneven_split) == not counts.has_even_split()
@@ -81,7 +89,7 @@ pub fn overran_from(experiment: Experiment) -> Date? {
     // don't say so.
     from = experiment.counted_from(index)
     start = if from == experiment.counted_from(0) { plan.start } else { from }
-    needed = Target { sample: plan.sample(), weeks: plan.weeks(), start }
+    needed = Target { samples: plan.samples(), weeks: plan.weeks(), start }
     if counts.through < latest.through and failed_checks(counts, needed).is_empty() {
       return counts.through
     }
@@ -200,7 +208,7 @@ fn compare_pages(counts: Counts) -> Verdict {
 spec fn fulfills(counts: Counts, plan: Plan) -> Bool {
   last_day = plan.start.day_number() + 7 * plan.weeks() - 1
   counts.tallies.size > plan.alternatives
-    and counts.tallies.all(tally => tally.visitors >= plan.sample())
+    and rules.meets_samples(counts, plan)
     and counts.through.day_number() >= last_day
     and counts.entered.day_number() > last_day
 }

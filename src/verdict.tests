@@ -1,4 +1,4 @@
-import ./samples { counts_through, day, experiment_through, second_wins, usual_plan }
+import ./samples { counts_through, day, experiment_through, plan_at, second_wins, usual_plan }
 
 fn final_verdict(installs: [Int]) -> Verdict {
   decide(experiment_through(14, installs.map(count => (5000, count))))
@@ -94,4 +94,10 @@ test "rates are compared exactly, even where floats can't tell them apart" {
     == :winners([2])
   expect compare_pages(counts_through(14, [(most, 0), (most - 2, half - 1), (most, half)]))
     == :winners([1, 2])
+}
+
+test "an amended plan needs the larger sample for each kind of page" {
+  needed = Target.new(plan_at(1, 10), plan_at(1, 50))
+  expect needed.samples == Samples { current: 18_818, alternative: 3764 } and needed.weeks == 3
+  expect Target.new(plan_at(1, 50), plan_at(1, 10)) == needed
 }

@@ -14,7 +14,7 @@ const right = "\x1b[C"
 const escape = "\x1b"
 const save = "\x13"
 const clear = "\x15"
-const usual_keys = "Spring screenshots\r1,000\r30\r10\r2\r"
+const usual_keys = "Spring screenshots\r1,000\r30\r10\r2\r\r"
 
 type User { app: App, session: ui.Session, today: Date }
 
@@ -36,7 +36,7 @@ test "the form works out the sample and the weeks as they're typed" {
   screen = user.press(usual_keys)
   expect screen.contains("Run it for 2 weeks: 2027-03-01 to 2027-03-14")
   expect screen.contains("Each of the 3 pages needs 4,558 visitors, or 13,674 in all.")
-  expect user.press("{down}{up}{up}{clear}3").contains("Run it for 3 weeks")
+  expect user.press("{down}{up}{up}{up}{clear}3").contains("Run it for 3 weeks")
 }
 
 test "saving opens the results page, and so does the next run" {
@@ -174,7 +174,7 @@ test "a plan is replaced until it has counts, and amended after" {
 
   _ = user.press("c\r{winning_counts}")
   expect user.press("p{save}").contains("The plan is unchanged.")
-  screen = user.press("p\r{clear}2500\r\r\r\r\rWe got featured\r\r")
+  screen = user.press("p\r{clear}2500\r\r\r\r\r\rWe got featured\r\r")
   expect screen.contains("The amendment is saved.") and screen.contains("✗ Duration: 7 of 21")
   plan_tab = user.press(right)
   expect plan_tab.words().list().join(" ").contains("Daily visitors 900 2,500")
@@ -187,7 +187,7 @@ test "a second amendment keeps the first" {
   expect storage.load("acme")?.plan() == Plan { ..usual_plan(), name: "Icons", daily_visitors: 900 }
 }
 
-fn move_first_day(to: Date) -> Text { "p\r\r\r\r\r{clear}{to}{save}" }
+fn move_first_day(to: Date) -> Text { "p\r\r\r\r\r\r{clear}{to}{save}" }
 
 test "one day's counts don't win when the first day is moved back" {
   var user = User.returning(day(15))
@@ -240,7 +240,7 @@ test "however the first day moves, a winner is just for two weeks' totals from t
 
 test "the form for an amendment doesn't say to stop before there can be a winner" {
   var user = User.returning(day(8))
-  screen = user.press("c\r{winning_counts}p\r\r\r{clear}20\r\r{clear}{day(8)}")
+  screen = user.press("c\r{winning_counts}p\r\r\r{clear}20\r\r\r{clear}{day(8)}")
   expect screen.contains("Run it for 2 weeks: 2027-03-08 to 2027-03-21")
   expect screen.contains("Each of the 3 pages needs 4,558 visitors, or 13,674 in all.")
 }
@@ -255,7 +255,7 @@ test "counts get a verdict just when they reach what the form and the Plan tab a
   var user = User.returning(day(200))
   if each(true, false) { _ = user.press("c\r9\r1\r9\r1\r9\r1{save}") }
   form = user.press(
-    "p\r{clear}{each(500, 9000)}\r\r{clear}{each(8, 20)}\r\r{clear}{day(each(-6, 1, 8))}"
+    "p\r{clear}{each(500, 9000)}\r\r{clear}{each(8, 20)}\r\r\r{clear}{day(each(-6, 1, 8))}"
   )
 
   last_day = Date.parse(word_after("to", after("Run it for", form))) else panic("it gives a date")
@@ -276,9 +276,9 @@ test "an alternative that has counts can't be dropped" {
 }
 
 // A user who planned 2026-12-01 to 2026-12-14, and has come back in the new year.
-fn User.after_december(alternatives: Int) -> User {
+fn User.after_december(alternatives: Int, traffic: Str = "") -> User {
   var planner = User.new(Date { year: 2026, month: 12, day: 1 })
-  _ = planner.press("\r1000\r30\r10\r{alternatives}{save}")
+  _ = planner.press("\r1000\r30\r10\r{alternatives}\r{traffic}{save}")
   User.new(Date { year: 2027, month: 1, day: 8 })
 }
 
@@ -288,8 +288,8 @@ fn enter_counts(through: Str, pages: [(Int, Int)]) -> Text {
   "c{clear}{through}{rows.join("")}{save}"
 }
 
-fn amend(alternatives: Int, first_day: Str) -> Text {
-  "p\r\r\r\r{clear}{alternatives}\r{clear}{first_day}{save}"
+fn amend(alternatives: Int, first_day: Str, traffic: Str = "") -> Text {
+  "p\r\r\r\r{clear}{alternatives}\r{clear}{traffic}\r{clear}{first_day}{save}"
 }
 
 fn User.with_13_days_of_one_alternative() -> User {
@@ -360,6 +360,17 @@ test "a plan is accepted just when it keeps each counted page, and starts after 
       }
     }
   }
+}
+
+test "with unequal shares, the form gives both shares and both samples as they're typed" {
+  var user = User.new(day(1))
+  screen = user.press("\r1000\r30\r10\r2\r50")
+  expect screen.contains("Run it for 2 weeks") and screen.contains("roughly an 80% chance of")
+  expect screen.contains("With 50% of the traffic, the current page needs 6,837 visitors.")
+  expect screen.contains("With 25%, each of the 2 alternatives needs 3,419.")
+
+  one = user.press("{up}{clear}1")
+  expect one.contains("Each of the 2 pages needs 3,764 visitors") and not one.contains("roughly")
 }
 
 fn User.with_summary_of_winner() -> User {
@@ -495,9 +506,9 @@ test "whichever fields two windows change, the plan has the last value typed in 
   }
 
   var second = User.new(day(8)), expected = PlanForm.filled(first.app.saved().plan())
-  (mine, theirs) = (each(0..6), each(0..6))
-  their_text = ["Icons", "900", "25", "5", "3", "2027-03-09"][theirs]
-  my_text = ["Video", "800", "20", "7.5", "4", "2027-03-10"][mine]
+  (mine, theirs) = (each(0..7), each(0..7))
+  their_text = ["Icons", "900", "25", "5", "3", "40", "2027-03-09"][theirs]
+  my_text = ["Video", "800", "20", "7.5", "4", "60", "2027-03-10"][mine]
   _ = first.press("p{"\r".repeat(theirs)}{clear}{their_text}{save}")
   _ = second.press("p{"\r".repeat(mine)}{clear}{my_text}{save}{save}")
 

@@ -53,9 +53,9 @@ fn focus_after(order: [Text], index: Int) {
   if index + 1 < order.size { ui.focus(order[index + 1]) } else { ui.focus(save_button) }
 }
 
-pub fn field_label(words: Str, is_focused: Bool) {
+pub fn field_label(words: Str, is_focused: Bool, width: ui.Length = :fixed(22)) {
   style = if is_focused { ui.theme().focus } else { Style {} }
-  ui.label(words, style: style, width: :fixed(22))
+  ui.label(words, style: style, width: width)
 }
 
 // The Save button that ends a form, and the form's keys.

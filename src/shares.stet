@@ -1,0 +1,50 @@
+// How the traffic is meant to be divided among the pages.
+import ./plan { Percent }
+import ./stats { Alternatives, max_alternatives }
+
+// The share of the visitors that goes to all of the alternatives together.
+pub type Traffic = Percent where 1 <= it <= 99
+
+// All of the traffic, in the units of a Percent.
+const whole = 10_000
+
+pub type Parts = Int where 1 <= it <= whole * max_alternatives
+
+// The current page gets `current` parts of the traffic, and each alternative gets `alternative`.
+// Parts are exact, where a percentage such as a third of 10% would have to be rounded.
+pub type Shares {
+  pub readonly alternatives: Alternatives,
+  pub readonly current: Parts,
+  pub readonly alternative: Parts,
+}
+
+// Equal shares are always one part each, so that `==` says whether every page's share is the same.
+pub fn Shares.new(alternatives: Alternatives, traffic: Traffic?) -> Shares {
+  claim result.alternatives == alternatives
+  claim if traffic is some(percent) {
+    alternatives * result.alternative * 10_000 == percent.units * result.total()
+  } else {
+    result.is_equal()
+  }
+
+  equal = Shares { alternatives, current: 1, alternative: 1 }
+  percent = traffic else return equal
+  current = (whole - percent.units) * alternatives
+  if current == percent.units { return equal }
+  Shares { alternatives, current, alternative: percent.units }
+}
+
+pub fn Shares.total(self) -> Int { @current + @alternatives * @alternative }
+
+pub fn Shares.is_equal(self) -> Bool { @current == @alternative }
+
+// This is rounded, so it's only for showing.
+pub fn as_percent(part: Int, total: Int) -> Percent {
+  require 0 <= part <= total and total > 0
+
+  Percent.units(whole.mul_div(part, total, :half_up) else never)
+}
+
+pub fn Shares.current_percent(self) -> Percent { as_percent(@current, @total()) }
+
+pub fn Shares.alternative_percent(self) -> Percent { as_percent(@alternative, @total()) }
