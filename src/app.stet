@@ -4,7 +4,7 @@ import json
 import time { Date }
 import ./blocks { Tone }
 import ./counts_form { CountsForm }
-import ./experiment { DropsAlternative, Experiment, StartsTooSoon }
+import ./experiment { DropsAlternative, Experiment, StartRule, StartsTooSoon }
 import ./plan_form { Field, PlanForm }
 import ./storage
 
@@ -92,6 +92,11 @@ fn App.commit(edit self, changed: Experiment, message: Str, hint: Str = "") {
 
 pub fn App.begin_change(edit self) { @screen = :planning(PlanForm.filled(@saved().plan())) }
 
+table explain(rule: StartRule) -> Str {
+  :added_alternative => "An added alternative must run for the whole duration, so the first day has to come after the last counts without it."
+  :changed_shares    => "Totals that mix traffic shares can favor the wrong page, so the first day has to come after the last counts under other shares."
+}
+
 pub fn App.save_plan(edit self, form: PlanForm, today: Date) {
   plan = form.to_plan()
   if @experiment is none {
@@ -104,8 +109,7 @@ pub fn App.save_plan(edit self, form: PlanForm, today: Date) {
       DropsAlternative(_) =>
         Field.alternatives.problem("An alternative that has counts can't be dropped.")
       StartsTooSoon(refusal) => Field.start.problem(
-        "An added alternative must run for the whole duration, so the first day has to come after "
-          + "the last counts without it. The earliest first day allowed is {refusal.earliest}."
+        "{explain(refusal.rule)} The earliest first day allowed is {refusal.earliest}."
       )
     }
   }

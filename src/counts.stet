@@ -1,6 +1,7 @@
-// What the pages got, and whether the traffic was shared evenly among them.
+// What the pages got, and whether the traffic was shared among them as planned.
 import time { Date }
 import ./plan { max_visitors }
+import ./shares { Shares, Traffic }
 import ./stats { Alternatives, max_alternatives }
 
 // A split fails if chance would give one so uneven less often than this. It's strict because the
@@ -16,10 +17,16 @@ pub data Tally { visitors: Count, installs: Count }
 pub type Tallies = List<Tally> where 2 <= it.size <= max_alternatives + 1
 
 // The totals from the start of the experiment.
-pub data Counts { through: Date, entered: Date, tallies: Tallies }
-  where through <= entered, "counts can't cover days after they were entered"
+pub data Counts {
+  through: Date,
+  entered: Date,
+  tallies: Tallies,
+  traffic: Traffic? = none,  // the plan's, when these were entered, which `Experiment.record` sets
+} where through <= entered, "counts can't cover days after they were entered"
 
 pub fn Counts.alternatives(self) -> Alternatives { @tallies.size - 1 }
+
+pub fn Counts.planned_shares(self) -> Shares { Shares.new(@alternatives(), @traffic) }
 
 pub fn Counts.total_visitors(self) -> Int { @tallies.sum(tally => tally.visitors) }
 
@@ -39,13 +46,21 @@ pub fn Counts.full_days(self, start: Date) -> Int {
   max(0, min(time.days_between(start, @through) + 1, time.days_between(start, @entered)))
 }
 
-// The chance that sharing visitors evenly at random gives a split at least this uneven.
+// The chance that sharing visitors at random gives a split at least this far from the planned one.
 pub fn Counts.split_p_value(self) -> F64 {
   total = @total_visitors()
   if total == 0 { return 1.0 }
-  expected = F64(total) / F64(@tallies.size)
-  squares = @tallies.sum(tally => (F64(tally.visitors) - expected).powi(2))
-  stats.chi_square_tail(squares / expected, @alternatives())
+  planned = @planned_shares()
+  per_part = F64(total) / F64(planned.total())
+
+  // Dividing by `per_part` last makes equal shares round just as they did in earlier versions.
+  var squares = 0.0
+  for page, tally in @tallies {
+    parts = F64(planned.parts(page))
+    squares += (F64(tally.visitors) - per_part * parts).powi(2) / parts
+  }
+
+  stats.chi_square_tail(squares / per_part, @alternatives())
 }
 
-pub fn Counts.has_even_split(self) -> Bool { @split_p_value() >= split_threshold }
+pub fn Counts.passes_split(self) -> Bool { @split_p_value() >= split_threshold }

@@ -3,6 +3,7 @@ import json { Json }
 import time { Date }
 import ./counts { Counts }
 import ./plan { Plan }
+import ./shares { Shares }
 import ./stats { Alternatives }
 
 pub data Amendment {
@@ -68,7 +69,9 @@ pub fn Experiment.plan(self) -> read Plan {
 
 // Whether everything that the verdict looks at has equal shares.
 pub fn Experiment.has_equal_shares(self) -> Bool {
-  @original.shares().is_equal() and @plan().shares().is_equal()
+  @original.shares().is_equal()
+    and @plan().shares().is_equal()
+    and (@history.last()?.planned_shares().is_equal() else true)
 }
 
 // An amendment can put off the first day, but can't bring in traffic from before the original one.
@@ -90,8 +93,12 @@ pub fn Experiment.counted_from(self, index: Int) -> Date {
 // from the allowance for several.
 pub data DropsAlternative {}
 
-// An added alternative would get credit for days that were counted without it.
-pub data StartsTooSoon { earliest: Date }
+pub type StartRule =
+  | added_alternative  // it would get credit for days that were counted without it
+  | changed_shares     // the totals would include days that were counted under other shares
+
+// `earliest` meets both rules, and `rule` is the one that sets it.
+pub data StartsTooSoon { earliest: Date, rule: StartRule }
 
 // Whether starting on this day adds the page to, or moves it back onto, a day that the last counts
 // without it cover.
@@ -128,14 +135,51 @@ fn Experiment.earliest_start(self, alternatives: Alternatives) -> Date? {
   earliest
 }
 
+// Whether starting on this day brings in these shares on, or moves them back onto, a day that the
+// last counts under other shares cover.
+spec fn Experiment.mixes_shares(self, start: Int, planned: Shares) -> Bool {
+  (planned != @plan().shares() or start < @plan().start.day_number())
+    and @history.last_where(counts => counts.planned_shares() != planned) is some(other)
+    and start <= other.through.day_number()
+}
+
+// Returns none if a plan with these shares may start on any day.
+fn Experiment.earliest_start_under(self, planned: Shares) -> Date? {
+  claim every start: Int {
+    @mixes_shares(start, planned) == (result is some(limit) and start < limit.day_number())
+  }
+
+  other = try @history.last_where(counts => counts.planned_shares() != planned)
+  allowed = other.through.plus_days(1) else panic("counts end by today")
+
+  // Adding an alternative late, as an earlier version could, also changed the shares late.
+  if planned == @plan().shares() and @plan().start < allowed { @plan().start } else { allowed }
+}
+
+spec fn Experiment.refuses_start(self, start: Int, plan: Plan) -> Bool {
+  @is_too_soon(start, plan.alternatives) or @mixes_shares(start, plan.shares())
+}
+
+fn Experiment.start_limit(self, plan: Plan) -> StartsTooSoon? {
+  for_pages = @earliest_start(plan.alternatives)
+  if @earliest_start_under(plan.shares()) is some(earliest)
+      and not (for_pages is some(day) and day >= earliest) {
+    return StartsTooSoon { earliest, rule: :changed_shares }
+  }
+
+  StartsTooSoon { earliest: try for_pages, rule: :added_alternative }
+}
+
 // Replaces the plan if there are no results yet, and otherwise amends it.
 pub fn Experiment.change_plan(edit self, plan: Plan, reason: Str, today: Date) {
   claim fails
     == (@history.any(counts => counts.tallies.size > plan.alternatives + 1)
-      or (old self).is_too_soon(plan.start.day_number(), plan.alternatives))
-  claim if fails StartsTooSoon { earliest } {
-    @is_too_soon(earliest.day_number() - 1, plan.alternatives)
-      and not @is_too_soon(earliest.day_number(), plan.alternatives)
+      or (old self).refuses_start(plan.start.day_number(), plan))
+  claim if fails StartsTooSoon { earliest, rule } {
+    not @refuses_start(earliest.day_number(), plan) and match rule {
+      :added_alternative => @is_too_soon(earliest.day_number() - 1, plan.alternatives)
+      :changed_shares => @mixes_shares(earliest.day_number() - 1, plan.shares())
+    }
   }
 
   claim if fails { self == old self } else { @plan() == plan }
@@ -147,9 +191,7 @@ pub fn Experiment.change_plan(edit self, plan: Plan, reason: Str, today: Date) {
   }
 
   if @history.any(counts => counts.alternatives() > plan.alternatives) { fail DropsAlternative {} }
-  if @earliest_start(plan.alternatives) is some(earliest) and plan.start < earliest {
-    fail StartsTooSoon { earliest }
-  }
+  if @start_limit(plan) is some(limit) and plan.start < limit.earliest { fail limit }
 
   if plan == @plan() { return }
   if @has_results() {
@@ -164,7 +206,9 @@ pub fn Experiment.change_plan(edit self, plan: Plan, reason: Str, today: Date) {
 pub fn Experiment.record(edit self, counts: Counts) {
   require counts.tallies.size == @plan().pages()
 
-  claim @history == old @history + [counts]
+  // They keep the shares that are planned now, whatever is amended later.
+  claim @history == old @history + [Counts { ..counts, traffic: @plan().traffic }]
+  claim @history[@history.size - 1].planned_shares() == @plan().shares()
   claim @original == old @original and @saved == old @saved and @amendments == old @amendments
 
   // They run from the day that was asked for, unless the file was edited to put an amendment after
@@ -173,5 +217,5 @@ pub fn Experiment.record(edit self, counts: Counts) {
     @counted_from(@history.size - 1) == (old self).first_day()
   }
 
-  @history.push(counts)
+  @history.push(Counts { ..counts, traffic: @plan().traffic })
 }

@@ -1,4 +1,6 @@
-import ./samples { counts_through, day, usual_plan }
+import ./samples { counts_through, day, plan_at, usual_plan }
+import ./shares { Traffic }
+import ./verdict
 
 fn bolder_plan() -> Plan { Plan { ..usual_plan(), improvement: 20 } }
 
@@ -29,6 +31,79 @@ test "an alternative can be added and taken back, but not dropped once it has co
   experiment.change_plan(usual_plan(), "", day(3))
   fewer = Plan { ..usual_plan(), alternatives: 1 }
   expect experiment.change_plan(fewer, "", day(3)) fails DropsAlternative {}
+}
+
+test "a refusal gives the day that both rules allow, and the rule that sets it" {
+  var experiment = with_results()
+  expect experiment.change_plan(plan_at(3, 50), "", day(3)) fails StartsTooSoon {
+    earliest: Date { year: 2027, month: 3, day: 2 },
+    rule: :added_alternative,
+  }
+
+  experiment.change_plan(Plan { ..plan_at(3, 50), start: day(2) }, "", day(3))
+  experiment.record(counts_through(9, [(9, 1); 4]))
+  expect experiment.change_plan(plan_at(3, 60), "", day(10)) fails StartsTooSoon {
+    earliest: Date { year: 2027, month: 3, day: 10 },
+    rule: :changed_shares,
+  }
+}
+
+// `division` is the current page's share and an alternative's, worked out by hand.
+table Setup | alternatives: Alternatives | traffic: Traffic? | division: Str {
+  one_blank | 1                          | none              | "50/50"
+  one_at_50 | 1                          | 50                | "50/50"
+  one_at_25 | 1                          | 25                | "75/25"
+  two_at_50 | 2                          | 50                | "50/25"
+  two_blank | 2                          | none              | "33/33"
+}
+
+type Week = Int where 0 <= it <= 3
+type Step = replan(Setup, Week, is_day_early: Bool) | count(Week)
+
+// It needs one week, and few enough visitors that any page here has its sample.
+fn Setup.plan(self, start: Int) -> Plan {
+  Plan {
+    ..usual_plan(),
+    improvement: 200,
+    alternatives: @alternatives,
+    traffic: @traffic,
+    start: day(start),
+  }
+}
+
+test "however the shares change, no verdict mixes them and no counts' split changes" (
+  steps: [Step; 12],
+) {
+  var setup = Setup.one_blank, experiment = Experiment.new(Setup.one_blank.plan(1), day(0))
+  var entered = List<(Setup, Int, Bool)>()
+  for step in steps {
+    match step {
+      :replan(wanted, week, is_day_early) => {
+        start = 7 * week + 1 - Int(is_day_early)
+        other = entered.last_where(entry => entry.0.division != wanted.division)
+        is_allowed = entered.all(entry => entry.0.alternatives <= wanted.alternatives)
+          and not (other is some((_, through, _)) and start <= through)
+        experiment.change_plan(wanted.plan(start), "", day(99)) catch _ {}
+        expect (experiment.plan() == wanted.plan(start)) == is_allowed
+        if is_allowed { setup = wanted }
+      }
+      :count(weeks) => {
+        through = time.days_between(day(1), experiment.first_day()) + max(7 * weeks, 1)
+        var pages = List.filled(setup.alternatives + 1, (900, 90))
+        if setup == :one_at_25 { pages[0] = (2700, 270) }
+        experiment.record(counts_through(through, pages))
+        entered.push((setup, through, setup != :two_at_50))
+      }
+    }
+
+    expect experiment.history.map(counts => counts.passes_split()) == entered.map(entry => entry.2)
+    if verdict.decide(experiment) is not :withheld(_) {
+      expect entered[entered.size - 1].0.division == setup.division
+      if entered.last_where(entry => entry.0.division != setup.division) is some((_, through, _)) {
+        expect day(through) < experiment.counted_from(entered.size - 1)
+      }
+    }
+  }
 }
 
 test "saving the same plan again changes nothing" {

@@ -55,13 +55,27 @@ test "a folder whose alternative came late keeps its winner when renamed, but ca
   sooner = Plan { ..renamed, start: Date { year: 2026, month: 11, day: 30 } }
   expect experiment.change_plan(sooner, "", day(1)) fails StartsTooSoon {
     earliest: Date { year: 2026, month: 12, day: 1 },
+    rule: :added_alternative,
   }
 
   expect experiment.change_plan(
     Plan { ..renamed, alternatives: 3 },
     "",
     day(1),
-  ) fails StartsTooSoon { earliest: Date { year: 2026, month: 12, day: 15 } }
+  ) fails StartsTooSoon {
+    earliest: Date { year: 2026, month: 12, day: 15 },
+    rule: :added_alternative,
+  }
+}
+
+test "a folder whose alternative came late can't keep its first day under new shares" {
+  _ = reopen(added_late)
+  var experiment = storage.load("acme") else panic("the file wasn't found")
+  unequal = Plan { ..experiment.plan(), traffic: 50 }
+  expect experiment.change_plan(unequal, "", day(1)) fails StartsTooSoon {
+    earliest: Date { year: 2026, month: 12, day: 15 },
+    rule: :changed_shares,
+  }
 }
 
 // Where the verdict changes, when each alternative has `visitors`.

@@ -26,6 +26,15 @@ claim before storage.save(_, seen, changed) {
     or (seen is some(was) and not rules.credits_no_missed_day(was))
 }
 
+// Nor does it mix days that had different shares. A folder that already did so has to stop once its
+// shares change.
+claim before storage.save(_, seen, changed) {
+  rules.keeps_shares_apart(changed)
+    or (seen is some(was)
+      and not rules.keeps_shares_apart(was)
+      and was.plan().shares() == changed.plan().shares())
+}
+
 claim never uses files except [files.read, storage.save, storage.write_summary]
 
 // Counts are dated by the clock, so nothing that's typed can make the last day be over.

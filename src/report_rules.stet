@@ -26,7 +26,7 @@ pub spec fn is_checklist(block: Block, experiment: Experiment, counts: Counts) -
     and duration.words.starts_with("Duration: ")
     and duration.is_met == rules.has_duration(experiment, counts)
     and split.words.starts_with("Traffic split: ")
-    and split.is_met == counts.has_even_split()
+    and split.is_met == counts.passes_split()
 }
 
 // It keeps its sign even if it rounds to zero, since the sign is what decides the verdict.

@@ -5,19 +5,21 @@ import ./difference { Difference }
 import ./experiment { Experiment }
 import ./plan_report
 import ./report_rules
+import ./shares { as_percent }
 import ./verdict { Obstacle }
 
 pub fn page_name(page: Int) -> Text {
   if page == 0 { "Current page" } else { "Alternative {page}" }
 }
 
-table explain(obstacle: Obstacle) -> Str {
-  :no_counts      => "No counts have been entered."
-  :uncounted_page => "An alternative that was added has no counts."
-  :moved_start    => "The first day was changed after these counts were entered, so new totals are needed."
-  :uneven_split   => "The traffic split is uneven, so these results can't be trusted. Check how visitors were assigned and counted."
-  :short_sample   => "The planned sample hasn't been reached."
-  :short_duration => "The planned duration hasn't been reached."
+table explain(obstacle: Obstacle, has_equal_shares: Bool) -> Str {
+  :no_counts      | _     => "No counts have been entered."
+  :uncounted_page | _     => "An alternative that was added has no counts."
+  :moved_start    | _     => "The first day was changed after these counts were entered, so new totals are needed."
+  :uneven_split   | true  => "The traffic split is uneven, so these results can't be trusted. Check how visitors were assigned and counted."
+  :uneven_split   | false => "The traffic split isn't as planned, so these results can't be trusted. Check how visitors were assigned and counted."
+  :short_sample   | _     => "The planned sample hasn't been reached."
+  :short_duration | _     => "The planned duration hasn't been reached."
 }
 
 fn list_pages(pages: [Int]) -> Text {
@@ -51,7 +53,8 @@ fn headline(experiment: Experiment) -> Block {
 
   match verdict.decide(experiment) {
     :withheld(obstacles) => :paragraph(
-      "No winner can be declared. " + obstacles.map(obstacle => explain(obstacle)).join(" "),
+      "No winner can be declared. "
+        + obstacles.map(obstacle => explain(obstacle, experiment.has_equal_shares())).join(" "),
       if obstacles.has(:uneven_split) { :bad } else { :caution },
     )
     :winners(pages) => {
@@ -86,6 +89,16 @@ fn sample_words(experiment: Experiment, counts: Counts) -> Text {
   }
 }
 
+fn split_words(counts: Counts) -> Text {
+  p_value = counts.split_p_value().to_fixed(3)
+  match (counts.passes_split(), counts.planned_shares().is_equal()) {
+    (true, true) => "no sign of uneven traffic (p = {p_value})"
+    (true, false) => "in line with the planned shares (p = {p_value})"
+    (false, true) => "too uneven to put down to chance (p < {split_threshold})"
+    (false, false) => "too far from the plan to put down to chance (p < {split_threshold})"
+  }
+}
+
 fn checks(experiment: Experiment, counts: Counts) -> Block {
   proved require experiment.history.last() == counts
   claim report_rules.is_checklist(result, experiment, counts)
@@ -94,12 +107,6 @@ fn checks(experiment: Experiment, counts: Counts) -> Block {
   obstacles = verdict.obstacles(experiment)
   full_days = if obstacles.has(:moved_start) { 0 } else { counts.full_days(target.start) }
   days = progress(full_days, target.days())
-  split: Text = if counts.has_even_split() {
-    "no sign of uneven traffic (p = {counts.split_p_value().to_fixed(3)})"
-  } else {
-    "too uneven to put down to chance (p < {split_threshold})"
-  }
-
   :checklist([
     Check {
       is_met: not obstacles.has(:short_sample) and not obstacles.has(:uncounted_page),
@@ -109,7 +116,7 @@ fn checks(experiment: Experiment, counts: Counts) -> Block {
       is_met: not obstacles.has(:short_duration) and not obstacles.has(:moved_start),
       words: "Duration: {days} full days ({plan_report.dates(target)}).",
     },
-    Check { is_met: counts.has_even_split(), words: "Traffic split: {split}." },
+    Check { is_met: counts.passes_split(), words: "Traffic split: {split_words(counts)}." },
   ])
 }
 
@@ -152,15 +159,35 @@ fn comparison(counts: Counts) -> Block {
   :grid(rows)
 }
 
+fn traffic_shares(counts: Counts) -> Block {
+  (planned, total) = (counts.planned_shares(), counts.total_visitors())
+  var rows: List<List<Text>> = [["Page", "Planned share", "Actual share"]]
+  for page, tally in counts.tallies {
+    actual: Text = if total == 0 { "n/a" } else { "{as_percent(tally.visitors, total)}%" }
+    rows.push([page_name(page), "{as_percent(planned.parts(page), planned.total())}%", actual])
+  }
+
+  :grid(rows)
+}
+
 // The first block is the verdict.
 pub fn section(experiment: Experiment) -> List<Block> {
   claim result.first() is some(first)
     and report_rules.is_headline(first, verdict.decide(experiment))
   claim if experiment.history.last() is some(counts) {
-    result is [_, checklist, figures, note]
+    result is [_, checklist, figures, note, ..]
       and report_rules.is_checklist(checklist, experiment, counts)
       and report_rules.is_comparison(figures, counts)
       and report_rules.is_note(note, experiment)
+  }
+
+  // The shares follow just when they're unequal or the split fails.
+  claim if experiment.history.last() is some(counts) {
+    if counts.planned_shares().is_equal() and counts.passes_split() {
+      result.size == 4
+    } else {
+      result.size == 5 and result[4] == traffic_shares(counts)
+    }
   }
 
   var section: List<Block> = [headline(experiment)]
@@ -174,5 +201,10 @@ pub fn section(experiment: Experiment) -> List<Block> {
     note += " They are provisional, so don't act on them."
   }
 
-  section + [checks(experiment, counts), comparison(counts), :paragraph(note, :plain)]
+  section += [checks(experiment, counts), comparison(counts), :paragraph(note, :plain)]
+  if not counts.planned_shares().is_equal() or not counts.passes_split() {
+    section.push(traffic_shares(counts))
+  }
+
+  section
 }

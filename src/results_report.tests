@@ -105,3 +105,26 @@ test "with unequal shares, the Sample check gives the current page and the least
       + "the least visited alternative.\n"
   )
 }
+
+test "unequal shares are shown beside the actual ones" {
+  pages = [(7050, 2115), (3500, 1060), (3450, 1173)]
+  text = report(experiment_through(14, pages, plan_at(2, 50)))
+  expect text.contains("✓ Traffic split: in line with the planned shares (p = 0.585).")
+  expect text.contains("""
+    Page           Planned share  Actual share
+    Current page          50.00%        50.36%
+    Alternative 1         25.00%        25.00%
+    Alternative 2         25.00%        24.64%
+    """)
+}
+
+test "with no visitors there's no actual share" {
+  text = report(experiment_through(14, [(0, 0), (0, 0)], plan_at(1, 10)))
+  expect text.contains("90.00%           n/a") and text.contains("10.00%           n/a")
+}
+
+test "a number that gives equal shares is reported as a blank is" {
+  pages = [(5000, 1500), (each(5000, 6000), 1700)]
+  expect report(experiment_through(14, pages, plan_at(1, 50)))
+    == report(experiment_through(14, pages, Plan { ..usual_plan(), alternatives: 1 }))
+}

@@ -53,7 +53,7 @@ pub spec fn is_complete(experiment: Experiment) -> Bool {
   experiment.history.last() is some(counts)
     and has_sample(experiment, counts)
     and has_duration(experiment, counts)
-    and counts.has_even_split()
+    and counts.passes_split()
 }
 
 // No alternative is credited with a day that the last counts without it cover.
@@ -63,6 +63,15 @@ pub spec fn credits_no_missed_day(experiment: Experiment) -> Bool {
       missed.through.day_number() < first_day(experiment)
     }
   }
+}
+
+// The totals that are now asked for leave out every day that the last counts under other shares
+// cover.
+pub spec fn keeps_shares_apart(experiment: Experiment) -> Bool {
+  planned = experiment.plan().shares()
+  other =
+    experiment.history.last_where(counts => counts.planned_shares() != planned) else return true
+  other.through.day_number() < first_day(experiment)
 }
 
 // In exact arithmetic, a greater share of its visitors installed.

@@ -36,6 +36,11 @@ pub fn Shares.new(alternatives: Alternatives, traffic: Traffic?) -> Shares {
 
 pub fn Shares.total(self) -> Int { @current + @alternatives * @alternative }
 
+// Page 0 is the current page.
+pub fn Shares.parts(self, page: Int) -> Parts {
+  if page == 0 { @current } else { @alternative }
+}
+
 pub fn Shares.is_equal(self) -> Bool { @current == @alternative }
 
 // This is rounded, so it's only for showing.

@@ -2,7 +2,7 @@
 import ./blocks { Block }
 import ./counts { split_threshold }
 import ./experiment { Experiment }
-import ./plan_report
+import ./plan_report { each_alternative, percent }
 import ./results_report
 import ./verdict
 
@@ -102,12 +102,25 @@ pub fn history(experiment: Experiment) -> List<Block> {
   section
 }
 
-fn method() -> Text {
+fn traffic_method(experiment: Experiment) -> Text {
+  if experiment.has_equal_shares() {
+    return "The sample gives an 80% chance of finding the smallest improvement in the plan. The "
+      + "pages should share the traffic equally"
+  }
+
+  plan = experiment.plan()
+  "The samples allow for the planned shares, and give roughly an 80% chance of finding the "
+    + "smallest improvement in the plan. The current page should get "
+    + "{percent(plan.shares().current_percent())} of the traffic, and {each_alternative(plan)} "
+    + "should get {percent(plan.shares().alternative_percent())}. Counts are tested against the "
+    + "shares that were planned when they were entered"
+}
+
+fn method(experiment: Experiment) -> Text {
   """
     Each alternative is compared with the current page, and beats it only if its whole interval is
     above zero. The intervals are Newcombe's score intervals, widened for the number of alternatives
-    (Bonferroni) to give 95% confidence in all of them at once. The sample gives an 80% chance of
-    finding the smallest improvement in the plan. The pages should share the traffic equally, and
+    (Bonferroni) to give 95% confidence in all of them at once. {traffic_method(experiment)}, and
     the split fails if a chi-square test gives p < {split_threshold}.
     """.replace("\n", " ")
 }
@@ -127,7 +140,7 @@ pub fn whole(experiment: Experiment) -> List<Block> {
   summary += plan_report.section(experiment)
   summary.push(:heading("Counts"))
   summary += history(experiment)
-  summary + [:heading("Method"), :paragraph(method(), :plain)]
+  summary + [:heading("Method"), :paragraph(method(experiment), :plain)]
 }
 
 pub fn to_text(experiment: Experiment) -> Text { blocks.to_text(whole(experiment)) }

@@ -1,6 +1,6 @@
 import ./counts { Counts }
 import ./plan { Plan }
-import ./samples { counts_through, day, experiment_through, second_wins, usual_plan }
+import ./samples { counts_through, day, experiment_through, plan_at, second_wins, usual_plan }
 
 const no_difference = [(4600, 1400), (4600, 1400), (4600, 1450)]
 
@@ -100,6 +100,13 @@ test "totals from a new first day aren't a correction, and their days count from
 
   experiment.record(counts_through(22, second_wins))
   expect verdict.overran_from(experiment) == day(21)
+}
+
+test "the method says that the pages share the traffic equally only if they do" {
+  expect method(Experiment.new(plan_at(1, 50), day(0))).contains("share the traffic equally")
+  unequal = method(Experiment.new(plan_at(2, 50), day(0)))
+  expect unequal.contains("get 50% of the traffic, and each of the 2 alternatives should get 25%.")
+  expect unequal.contains("roughly an 80% chance") and not unequal.contains("equally")
 }
 
 test "any experiment has a summary" (experiment: Experiment) {

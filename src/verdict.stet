@@ -49,7 +49,7 @@ fn has_samples(counts: Counts, needed: Samples) -> Bool {
 
 fn failed_checks(counts: Counts, needed: Target) -> List<Obstacle> {
   var found = List<Obstacle>()
-  if not counts.has_even_split() { found.push(:uneven_split) }
+  if not counts.passes_split() { found.push(:uneven_split) }
   if not has_samples(counts, needed.samples) { found.push(:short_sample) }
   if counts.full_days(needed.start) < needed.days() { found.push(:short_duration) }
   found
@@ -65,7 +65,7 @@ pub fn obstacles(experiment: Experiment) -> List<Obstacle> {
       and result.has(:short_sample) == not rules.meets_larger_samples(experiment, counts)
       and result.has(:moved_start) == not rules.is_counted_from_first_day(experiment)
       and result.has(:short_duration) == not rules.reaches_last_day(experiment, counts)
-      and result.has(:uneven_split) == not counts.has_even_split()
+      and result.has(:uneven_split) == not counts.passes_split()
   } else {
     result == [:no_counts]
   }
@@ -219,7 +219,7 @@ pub fn decide(experiment: Experiment) -> Verdict {
     experiment.history.last() is some(counts)
       and fulfills(counts, experiment.original)
       and fulfills(counts, experiment.plan())
-      and counts.has_even_split()
+      and counts.passes_split()
   }
 
   // A verdict never rests on traffic from before the original plan, or on fewer days than it asked.
@@ -229,9 +229,24 @@ pub fn decide(experiment: Experiment) -> Verdict {
       and counts.through.day_number() - from + 1 >= 7 * experiment.original.weeks()
   }
 
+  // It's on counts entered under the plan's shares, whose totals start after the last other ones.
+  claim if result is not :withheld(_)
+      and rules.keeps_shares_apart(experiment)
+      and experiment.history.last() is some(judged) {
+    planned = experiment.plan().shares()
+    judged.planned_shares() == planned
+      and if experiment.history.last_where(counts => counts.planned_shares() != planned)
+          is some(other) {
+            other.through.day_number()
+              < experiment.counted_from(experiment.history.size - 1).day_number()
+          } else {
+            true
+          }
+  }
+
   // Nothing else holds up the verdict on a plan that wasn't amended.
   claim if experiment.amendments.is_empty() and experiment.history.last() is some(counts) {
-    if fulfills(counts, experiment.original) and counts.has_even_split() {
+    if fulfills(counts, experiment.original) and counts.passes_split() {
       result is not :withheld(_)
     }
   }

@@ -373,6 +373,115 @@ test "with unequal shares, the form gives both shares and both samples as they'r
   expect one.contains("Each of the 2 pages needs 3,764 visitors") and not one.contains("roughly")
 }
 
+// All the words on the Results tab after these keys, and then those in the summary.
+fn User.results_after(edit self, keys: Str) -> List<Text> {
+  @session.resize((80, 40))
+  [unwrapped(@press(keys + "w")), unwrapped(io.read_text("acme/summary.txt"))]
+}
+
+fn failed_checks(text: Str) -> List<Str> {
+  ["Sample", "Duration", "Traffic split"].filter(name => text.contains("✗ {name}:"))
+}
+
+test "each page is held to its own sample" {
+  var user = User.after_december(2, "50")
+  (current, first, wins) = each(
+    (7000, 3500, true),
+    (6837, 3500, true),
+    (7000, 3419, true),
+    (6836, 3500, false),
+    (7000, 3418, false),
+  )
+  pages = [(current, 2100), (first, 1060), (3500, 1190)]
+  for text in user.results_after(enter_counts("2026-12-14", pages)) {
+    expect text.contains("Winner: Alternative 2.") == wins
+    expect wins or failed_checks(text) == ["Sample"]
+  }
+}
+
+test "an even split fails a plan for an unequal one" {
+  var user = User.after_december(2, "50")
+  pages = [(7000, 2100), (7000, 1060), (7000, 1190)]
+  for text in user.results_after(enter_counts("2026-12-14", pages)) {
+    expect failed_checks(text) == ["Traffic split"] and not text.contains("uneven")
+    expect text.contains(
+      "Current page 50.00% 33.33% Alternative 1 25.00% 33.33% Alternative 2 25.00% 33.33%"
+    )
+  }
+}
+
+test "an unequal split fails just past its threshold" {
+  var user = User.after_december(1, "10")
+  (visitors, wins) = each((2259, true), (2260, false))
+  for text in user.results_after(enter_counts("2026-12-21", [(18_900, 5670), (visitors, 770)])) {
+    expect text.contains("Winner: Alternative 1.") == wins
+    expect wins or failed_checks(text) == ["Traffic split"]
+  }
+}
+
+fn User.with_a_week_at_10() -> User {
+  var user = User.after_december(1, "10")
+  _ = user.press(enter_counts("2026-12-07", [(6300, 1890), (700, 230)]))
+  user
+}
+
+// Tries an amendment that would mix shares, leaves the form, and returns the day that it gave.
+fn User.earliest_day_for(edit self, keys: Str) -> Text {
+  before = storage.load("acme")
+  screen = @press(keys)
+  expect screen.contains("Not saved. Totals that mix traffic shares can favor the wrong page")
+  expect @session.focused_name() == "start" and storage.load("acme") == before
+  _ = @press(escape)
+  word_after("The earliest first day allowed is", screen).trim_suffix(".")
+}
+
+test "new shares start after the counts under the old ones, and need both plans' samples" {
+  var user = User.with_a_week_at_10()
+  expect user.earliest_day_for(amend(1, each("2026-12-01", "2026-12-07"), "50")) == "2026-12-08"
+  for text in user.results_after(amend(1, "2026-12-08", "50")) {
+    expect text.contains("✓ Traffic split") and text.contains("Current page 90.00% 90.00%")
+    expect text.contains("of 21 full days (2026-12-08 to 2026-12-28)")
+  }
+
+  for text in user.results_after(enter_counts("2026-12-28", [(10_500, 3150), (10_500, 3465)])) {
+    expect failed_checks(text) == ["Sample"]
+    expect text.contains("10,500 of 18,818 visitors on the current page, and 10,500 of 3,764 on")
+  }
+
+  for text in user.results_after(enter_counts("2026-12-28", [(19_000, 5700), (19_000, 6270)])) {
+    expect text.contains("Winner: Alternative 1.")
+  }
+
+  expect user.earliest_day_for(amend(1, "2026-12-01", "10")) == "2026-12-29"
+}
+
+test "shares that have no counts can be taken back, but can't start sooner" {
+  var user = User.with_a_week_at_10()
+  _ = user.press(amend(1, "2026-12-08", "50"))
+  expect user.earliest_day_for(amend(1, "2026-12-07", each("50", ""))) == "2026-12-08"
+  expect user.press(amend(1, "2026-12-01", "10")).contains("✗ Duration: 7 of 21")
+}
+
+test "an amendment can't fit the shares to counts that failed the split" {
+  var user = User.after_december(2)
+  pages = [(7000, 2100), (3500, 1060), (3500, 1190)]
+  expect user.press(enter_counts("2026-12-14", pages)).contains("✗ Traffic split")
+  too_soon = each("2026-11-01", "2026-12-01", "2026-12-14")
+  expect user.earliest_day_for(amend(2, too_soon, "50")) == "2026-12-15"
+  for text in user.results_after(amend(2, "2026-12-15", "50")) {
+    expect text.contains("The plan has 1 amendment") and text.contains("✗ Traffic split")
+    expect text.contains(
+      "Current page 33.33% 50.00% Alternative 1 33.33% 25.00% Alternative 2 33.33% 25.00%"
+    )
+  }
+}
+
+test "a number that gives the same shares as blank needs no new first day" {
+  var user = User.with_13_days_of_one_alternative()
+  screen = user.press(amend(1, "2026-12-01", "50"))
+  expect screen.contains("The amendment is saved.") and screen.contains("✗ Duration: 13 of 14")
+}
+
 fn User.with_summary_of_winner() -> User {
   var user = User.after_december(2)
   _ = user.press(enter_counts("2026-12-14", second_wins) + "w")
