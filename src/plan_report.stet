@@ -35,6 +35,10 @@ pub fn requirements(experiment: Experiment) -> Text {
   "{visitors}, and {target.weeks.with_noun("week")} ({dates(target)})"
 }
 
+pub fn longer_wait_words(weeks: Int) -> Text {
+  "The amended plan's traffic needs {weeks.with_noun("week")} to reach every page's sample."
+}
+
 fn sample_facts(plan: Plan, beside: Plan) -> List<(Text, Text)> {
   (shares, samples) = (plan.shares(), plan.samples())
   if shares.is_equal() and beside.shares().is_equal() {
@@ -111,6 +115,10 @@ pub fn section(experiment: Experiment) -> List<Block> {
   var opening: Text = "The plan was saved on {experiment.saved}, before any counts were entered."
   if not experiment.amendments.is_empty() {
     opening += " To meet both it and the amended plan takes {requirements(experiment)}."
+  }
+
+  if verdict.target(experiment).longer_wait(experiment.plan()) is some(weeks) {
+    opening += " " + longer_wait_words(weeks)
   }
 
   var section: List<Block> = [:paragraph(opening, :plain), side_by_side(experiment)]

@@ -83,3 +83,17 @@ test "an amendment to equal shares is shown beside the unequal ones" {
     )
   )
 }
+
+test "the largest samples can be amended to the least traffic" {
+  hardest = Plan {
+    ..plan_at(each(1, 99), each(1, 99)),
+    daily_visitors: 1,
+    install_rate: 0.01,
+    improvement: 0.01,
+  }
+
+  var experiment = experiment_through(1, List.filled(hardest.pages(), (0, 0)), hardest)
+  slowest = Plan { ..plan_at(99, each(1, 99)), daily_visitors: 1, start: day(2) }
+  experiment.change_plan(slowest, "", day(2))
+  expect words_of(experiment).contains("after the year 9999")
+}

@@ -3,7 +3,7 @@ import extra/term_ui as ui
 import ./experiment { Experiment }
 import ./plan { Plan, Samples }
 import ./plan_form { Field, PlanForm }
-import ./plan_report { dates, each_alternative, percent }
+import ./plan_report { dates, each_alternative, longer_wait_words, percent }
 import ./verdict
 import ./widgets { FormOutcome }
 
@@ -72,6 +72,14 @@ fn preview(form: PlanForm, original: Plan?) {
       style: widgets.style_of(:good),
     )
     ui.text(sample_words(plan, target.samples))
+    if target.longer_wait(plan) is some(weeks) {
+      ui.text(longer_wait_words(weeks), style: widgets.style_of(:caution))
+    }
+
+    if not plan.shares().is_equal() {
+      ui.text("Equal shares would take {weeks_if_equal(plan, original).with_noun("week")}.")
+    }
+
     ui.text(
       "That gives {chance(plan, target.samples)} of finding a rise from "
         + "{percent(plan.install_rate)} to {percent(plan.improved_rate())}, with 95% confidence "
@@ -79,6 +87,13 @@ fn preview(form: PlanForm, original: Plan?) {
       style: widgets.dim,
     )
   })
+}
+
+// An amendment to equal shares would still have to wait for the original plan's samples and weeks.
+fn weeks_if_equal(plan: Plan, original: Plan?) -> Int {
+  equal = Plan { ..plan, traffic: none }
+  target = verdict.Target.new(original else equal, equal)
+  target.longer_wait(equal) else target.weeks
 }
 
 fn sample_words(plan: Plan, needed: Samples) -> Text {

@@ -42,6 +42,21 @@ pub fn target(experiment: Experiment) -> Target {
 
 pub fn Target.days(self) -> Int { 7 * @weeks }
 
+// Returns the weeks that this plan's traffic takes to reach the samples, if that's more than the
+// duration. It can be, since the samples may come from one plan and the traffic from another.
+pub fn Target.longer_wait(self, plan: Plan) -> Int? {
+  require @samples.current >= 1 and @samples.alternative >= 1
+
+  claim if result is some(weeks) {
+    weeks > @weeks and plan.collects(@samples, weeks) and not plan.collects(@samples, weeks - 1)
+  } else {
+    plan.collects(@samples, @weeks)
+  }
+
+  weeks = plan.weeks_to_collect(@samples)
+  if weeks > @weeks { weeks } else { none }
+}
+
 fn has_samples(counts: Counts, needed: Samples) -> Bool {
   counts.current_visitors() >= needed.current
     and counts.alternative_visitors() >= needed.alternative

@@ -482,6 +482,46 @@ test "a number that gives the same shares as blank needs no new first day" {
   expect screen.contains("The amendment is saved.") and screen.contains("✗ Duration: 13 of 14")
 }
 
+test "with unequal shares, the form gives the weeks that equal ones would take" {
+  var user = User.new(day(1))
+  screen = user.press("\r1000\r30\r10\r1\r10")
+  expect screen.contains("Run it for 3 weeks")
+    and screen.contains("Equal shares would take 2 weeks.")
+  expect screen.contains("needs 18,818 visitors") and screen.contains("alternative needs 2,091.")
+  expect not user.press("{clear}50").contains("Equal shares would")
+
+  user = User.with_a_week_at_10()
+  expect user.press("p").contains("Equal shares would take 6 weeks.")
+}
+
+// The words on the form once this amendment is typed, and then on the Plan tab and in the summary.
+fn User.plan_after(edit self, amendment: Str) -> List<Text> {
+  form = @press(amendment.trim_suffix(save))
+  plan_tab = @press("{save}w{right}")
+  [form, plan_tab, io.read_text("acme/summary.txt")].map(text => unwrapped(text))
+}
+
+test "raising the share says how long the current page's first sample will take" {
+  var user = User.with_a_week_at_10()
+  for text in user.plan_after(amend(1, "2026-12-08", "50")) {
+    expect text.contains("18,818") and text.contains("3,764")
+    expect text.contains("3 weeks") and text.contains("2026-12-08 to 2026-12-28")
+    expect text.contains("traffic needs 6 weeks")
+  }
+}
+
+test "equal shares among more pages can also need more weeks than the duration" {
+  var user = User.with_13_days_of_one_alternative()
+  for text in user.plan_after(amend(1, "2026-12-01", "50")) {
+    expect not text.contains("traffic needs")
+  }
+
+  for text in user.plan_after("p\r\r\r{clear}20\r{clear}3\r{clear}\r{clear}2026-12-14{save}") {
+    expect text.contains("3,764 visitors") and text.contains("2026-12-14 to 2026-12-27")
+    expect text.contains("traffic needs 3 weeks")
+  }
+}
+
 fn User.with_summary_of_winner() -> User {
   var user = User.after_december(2)
   _ = user.press(enter_counts("2026-12-14", second_wins) + "w")
