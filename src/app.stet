@@ -5,7 +5,7 @@ import time { Date }
 import ./blocks { Tone }
 import ./counts_form { CountsForm }
 import ./experiment { DropsAlternative, Experiment, StartRule, StartsTooSoon }
-import ./plan_form { Field, PlanForm }
+import ./plan_form { Field, PlanForm, too_many_visitors }
 import ./storage
 
 pub type Screen = planning(PlanForm) | counting(CountsForm) | results
@@ -99,6 +99,7 @@ table explain(rule: StartRule) -> Str {
 
 pub fn App.save_plan(edit self, form: PlanForm, today: Date) {
   plan = form.to_plan()
+  if too_many_visitors(plan) is some(problem) { fail problem }
   if @experiment is none {
     return @commit(Experiment.new(plan, today), "The plan is saved.")
   }

@@ -11,6 +11,7 @@ import zone { Zone }
 import extra/term_ui as ui
 import ./app { App }
 import ./experiment { Experiment }
+import ./plan_form { too_many_visitors }
 import ./rules
 import ./storage
 import ./view
@@ -43,6 +44,10 @@ claim before Experiment.record(_, counts) { today returned counts.entered }
 // So are plans and amendments, so that neither can seem to come before results that it followed.
 claim before Experiment.new(_, saved) { today returned saved }
 claim before Experiment.change_plan(_, _, _, made) { today returned made }
+
+// No plan is saved that needs more visitors on a page than can be entered.
+claim before Experiment.new(plan, _) { too_many_visitors(plan) is none }
+claim before Experiment.change_plan(_, plan, _, _) { too_many_visitors(plan) is none }
 
 // Plans a comparison of app store pages, and holds its results to that plan.
 data Options {

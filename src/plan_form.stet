@@ -106,3 +106,17 @@ pub fn PlanForm.to_plan(self) -> Plan {
     start,
   }
 }
+
+// No counts could complete such a plan. It isn't part of `to_plan`, so that the form can show it
+// beside the samples.
+pub fn too_many_visitors(plan: Plan) -> Problem? {
+  claim (result is none)
+    == (plan.samples().current <= 1_000_000_000_000_000
+      and plan.samples().alternative <= 1_000_000_000_000_000)
+
+  needed = plan.samples()
+  if max(needed.current, needed.alternative) <= max_visitors { return none }
+  Field.traffic.problem(
+    "This plan needs too many visitors: over {max_visitors.with_commas()} on one page."
+  )
+}

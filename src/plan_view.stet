@@ -2,7 +2,7 @@
 import extra/term_ui as ui
 import ./experiment { Experiment }
 import ./plan { Plan, Samples }
-import ./plan_form { Field, PlanForm }
+import ./plan_form { Field, PlanForm, too_many_visitors }
 import ./plan_report { dates, each_alternative, longer_wait_words, percent }
 import ./verdict
 import ./widgets { FormOutcome }
@@ -78,6 +78,10 @@ fn preview(form: PlanForm, original: Plan?) {
 
     if not plan.shares().is_equal() {
       ui.text("Equal shares would take {weeks_if_equal(plan, original).with_noun("week")}.")
+    }
+
+    if too_many_visitors(plan) is some(problem) {
+      return ui.text(problem.message, style: widgets.style_of(:caution))
     }
 
     ui.text(

@@ -2,7 +2,7 @@
 import io
 import system { FakeDisk }
 import ./plan { Plan }
-import ./plan_form { PlanForm }
+import ./plan_form { Field, PlanForm }
 import ./samples { day, second_wins, usual_plan }
 import ./storage
 
@@ -519,6 +519,47 @@ test "equal shares among more pages can also need more weeks than the duration" 
   for text in user.plan_after("p\r\r\r{clear}20\r{clear}3\r{clear}\r{clear}2026-12-14{save}") {
     expect text.contains("3,764 visitors") and text.contains("2026-12-14 to 2026-12-27")
     expect text.contains("traffic needs 3 weeks")
+  }
+}
+
+test "a plan that needs more visitors on a page than can be entered is refused" {
+  is_amendment = each(false, true)
+  var user = if is_amendment { User.with_a_week_at_10() } else { User.new(day(1)) }
+  if is_amendment { _ = user.press("p") }
+  before = storage.load("acme")
+  keys = ["1000", "0.01", "0.01", "99", "1", "2026-12-08"].map(text => "\r{clear}{text}")
+  expect user.press(keys.join("")).contains("This plan needs too many visitors")
+  expect user.press(save).contains("Not saved. This plan needs too many visitors")
+  expect user.session.focused_name() == "traffic" and storage.load("acme") == before
+  expect user.press(clear + save).contains(" is saved.")
+}
+
+test "at 80 by 24, each field is seen together with the samples, the weeks and a refusal" {
+  rates = each("30\r10", "0.01\r0.01")
+  var user = User.new(day(20))
+  _ = user.press("Icons\r1\r{rates}\r1\r99\r{clear}{day(1)}{save}")
+  _ = user.press(enter_counts("{day(7)}", [(1, 0), (99, 9)]))
+  _ = user.press(amend(each(1, 2, 99), "{day(1)}", "1.25").trim_suffix(save) + "\rRisky")
+
+  // The first Enter goes to the button, which may scroll the form.
+  for keys in ["\r\r"] + List.filled(6, up) + List.filled(7, down) + [save] {
+    screen = unwrapped(user.press(keys))
+    focused = user.session.focused_name() else panic("a field has the focus")
+    label = Field.from_name(focused)?.label else "Reason"
+    for words in [
+      label,
+      "Run it for",
+      "the current page needs",
+      "traffic needs",
+      "Equal shares would take",
+    ] {
+      expect screen.contains(words)
+    }
+
+    if keys == "\r\r" or keys == save {
+      refusal = after("Not saved.", screen)
+      expect refusal.contains("allowed is 2027-03-08.") or refusal.contains("on one page.")
+    }
   }
 }
 
