@@ -112,6 +112,11 @@ pub fn section(experiment: Experiment) -> List<Block> {
       and words.starts_with("Amendment {index + 1}, ")
   }
 
+  // It says so whenever the amended plan's traffic needs more weeks than the duration.
+  claim if verdict.target(experiment).longer_wait(experiment.plan()) is some(weeks) {
+    result[0] is :paragraph(words, _) and words.ends_with(longer_wait_words(weeks))
+  }
+
   var opening: Text = "The plan was saved on {experiment.saved}, before any counts were entered."
   if not experiment.amendments.is_empty() {
     opening += " To meet both it and the amended plan takes {requirements(experiment)}."

@@ -21,10 +21,11 @@ pub type Shares {
 // Equal shares are always one part each, so that `==` says whether every page's share is the same.
 pub fn Shares.new(alternatives: Alternatives, traffic: Traffic?) -> Shares {
   claim result.alternatives == alternatives
+  claim result.total() == result.current + alternatives * result.alternative
   claim if traffic is some(percent) {
     alternatives * result.alternative * 10_000 == percent.units * result.total()
   } else {
-    result.is_equal()
+    result.current == result.alternative
   }
 
   equal = Shares { alternatives, current: 1, alternative: 1 }
@@ -42,6 +43,21 @@ pub fn Shares.parts(self, page: Int) -> Parts {
 }
 
 pub fn Shares.is_equal(self) -> Bool { @current == @alternative }
+
+// Two plans have the same Shares just when they have the same pages, and give each the same
+// fraction.
+pub proof fn same_just_when_each_page_is(
+  alternatives: Alternatives,
+  traffic: Traffic?,
+  other_alternatives: Alternatives,
+  other_traffic: Traffic?,
+) {
+  spec (a, b) = (Shares.new(alternatives, traffic), Shares.new(other_alternatives, other_traffic))
+  claim (a == b)
+    == (alternatives == other_alternatives
+      and a.current * b.total() == b.current * a.total()
+      and a.alternative * b.total() == b.alternative * a.total())
+}
 
 // This is rounded, so it's only for showing.
 pub fn as_percent(part: Int, total: Int) -> Percent {
