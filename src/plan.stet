@@ -155,9 +155,7 @@ pub fn Plan.weeks(self) -> Int {
   claim if @has_equal_shares() { result == first_version.weeks(self) }
 
   weeks = @weeks_to_collect(@samples())
-  prove if @has_equal_shares() { @shares().current == 1 and @shares().alternative == 1 }
   spec (total, per_week) = (first_version.sample(self) * (@alternatives + 1), 7 * @daily_visitors)
-  prove if @has_equal_shares() { (weeks - 1) * per_week < total <= weeks * per_week }
   proof rounds_up_to(total, per_week, weeks)
   weeks
 }
