@@ -1,5 +1,5 @@
 import ./plan { Improvement, InstallRate, Plan }
-import ./samples { usual_plan }
+import ./samples { plan_at, usual_plan }
 
 fn compare(current: (Int, Int), alternative: (Int, Int), comparisons: Alternatives) -> Difference {
   between(
@@ -87,4 +87,16 @@ test "the planned sample gives 80% power, and about 5% false alarms" {
     false_alarms = chance_found_better(plan, F64(install_rate.units) / 1e4) * F64(2 * alternatives)
     expect 0.8 <= power <= 0.86 and false_alarms <= 0.055
   }
+}
+
+// README.md quotes these, which were also added up in Python.
+test "unequal shares make the power and the false winners rougher" {
+  usual = plan_at(1, each(10, 90))
+  expect 0.795 < chance_found_better(usual, 0.33) < 0.805
+  rare = Plan { ..plan_at(1, 99), install_rate: 3, improvement: 50 }
+  expect 0.77 < chance_found_better(rare, 0.045) < 0.775
+  common = Plan { ..plan_at(5, 10), install_rate: 90, improvement: 8 }
+  expect 0.675 < chance_found_better(common, 0.972) < 0.68
+  tiny = Plan { ..plan_at(5, 10), install_rate: 1, improvement: 1000 }
+  expect tiny.samples().alternative == 68 and 0.11 < 5.0 * chance_found_better(tiny, 0.01) < 0.115
 }

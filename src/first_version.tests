@@ -2,6 +2,7 @@
 // pass, since people have folders like these.
 import csv
 import io
+import json
 import system { FakeDisk }
 import time { Date }
 import ./experiment { Experiment, StartsTooSoon }
@@ -71,11 +72,22 @@ test "a folder whose alternative came late keeps its winner when renamed, but ca
 test "a folder whose alternative came late can't keep its first day under new shares" {
   _ = reopen(added_late)
   var experiment = storage.load("acme") else panic("the file wasn't found")
-  unequal = Plan { ..experiment.plan(), traffic: 50 }
-  expect experiment.change_plan(unequal, "", day(1)) fails StartsTooSoon {
+  at_50 = Plan { ..experiment.plan(), traffic: 50 }
+  expect experiment.change_plan(at_50, "", day(1)) fails StartsTooSoon {
     earliest: Date { year: 2026, month: 12, day: 15 },
     rule: :changed_shares,
   }
+}
+
+// The first build that had unequal shares saved this, with counts at 10 and then at 37.5.
+const unequal: [u8] = embed "golden/unequal.json"
+
+test "a folder with unequal shares opens with the same samples, weeks, splits and verdict" {
+  experiment = json.decode_saved<Experiment>(unequal)
+  target = verdict.target(experiment)
+  expect (target.samples.current, target.samples.alternative, target.weeks) == (18_818, 3011, 3)
+  expect experiment.history.all(counts => counts.passes_split())
+  expect verdict.decide(experiment) == :winners([1])
 }
 
 // Where the verdict changes, when each alternative has `visitors`.

@@ -1,6 +1,7 @@
 // Types into the built program, PROGRAM, on a terminal of its own, and checks what it draws.
 //
 // It takes the largest plan and the largest counts through to a summary, and then supersedes that.
+// It does so with equal shares, and then with unequal ones.
 import exec
 import io
 import net
@@ -18,7 +19,8 @@ fn wait_for(terminal: net.Conn, edit screen: tui.Pane, text: Str) {
   }
 }
 
-fn main() {
+// `current` is the current page's visitors, and `alternative` is each other page's.
+fn run_largest(traffic: Str, needs: Str, current: Int, alternative: Int) {
   program = settings.program("PROGRAM") else panic("PROGRAM isn't set")
   options = exec.Start {
     input: :terminal,
@@ -32,13 +34,14 @@ fn main() {
   terminal = Exec.stream(child, :input) else panic("it has no terminal")
   var screen = tui.Pane.new(80, 24, 0)
   wait_for(terminal, edit screen, "Plan a comparison")
-  terminal.add("Icons\r{most_visitors}\r0.01\r0.01\r99\r\x152020-01-01\x13".bytes)
-  wait_for(terminal, edit screen, "visitors on each of 100 pages")
+  terminal.add("Icons\r{most_visitors}\r0.01\r0.01\r99\r{traffic}\r\x152020-01-01\x13".bytes)
+  wait_for(terminal, edit screen, needs)
 
   terminal.add("c\r".bytes)
   for page in 0..100 {
-    installs = 100_000_000_000 + page * 1_000_000
-    terminal.add("{most_visitors}\r{installs}\r".bytes)
+    visitors = if page == 0 { current } else { alternative }
+    installs = visitors / 10_000 + page * 1_000_000
+    terminal.add("{visitors}\r{installs}\r".bytes)
     wait_for(terminal, edit screen, " {installs} ")
   }
 
@@ -57,4 +60,10 @@ fn main() {
   // Read to the end, since it can't end while the terminal's buffer is full.
   while tasks.limit_waits(10s, () => terminal.next()) is not none {}
   if not exec.wait_for_end(child) is :exited(0) { panic("it didn't end cleanly") }
+}
+
+fn main() {
+  run_largest("", "visitors on each of 100 pages", most_visitors, most_visitors)
+  io.remove_tree("acme")
+  run_largest("90", "on each of the 99 alternatives", most_visitors, most_visitors / 11)
 }
