@@ -1,7 +1,8 @@
 # Notes
 
 ## Open questions about the spec
-None.
+- Should counts that were taken back still bind the plan? The ticket says only that the *results* read as though they hadn't been entered. So rules 4, 9, 11 and 12 still count them as entered, or taking counts back and entering them again would get round each one. The price is that counts with a mistyped last day hold back an added alternative or new shares until counts are entered again with the right day.
+- Should counts be taken back if that would break rule 9 or 11? It would if they corrected the last day to an earlier one, and an amendment has since relied on that. For now it's refused until the first day is put off.
 
 ## Rules that must always hold
 1. No winner is declared before every page has its planned sample and the planned weeks are over.
@@ -17,10 +18,12 @@ None.
 11. A verdict never rests on totals that include a day that my last counts under other shares cover. Rule 8 comes first where an earlier version added an alternative too late.
 12. No amendment changes whether counts that I've already entered pass the split.
 13. With equal shares, every sample, duration and verdict is what it was before shares could be unequal.
+14. No verdict rests on the figures of counts that I've taken back, and the summary never shows those figures.
+15. Only the counts that I was asked about are ever taken back.
 
 ## Other rules
 - No amendment makes a winner easier to declare. Results must meet both the original plan and the plan as now amended: the larger of their samples for the current page, the larger of their samples for an alternative, and the longer duration counted from the later start. An alternative that has counts can't be dropped. Only the latest amendment binds, so a stricter one can be taken back.
-- A change before any counts replaces the plan, and the summary gives the day on which it was saved.
+- A change before any counts have been entered replaces the plan, and the summary gives the day on which it was saved.
 - The smallest improvement is relative: 10% on a rate of 30% means 33%. The form shows both rates.
 - The alternatives divide "Traffic to alternatives %" equally, and the current page has the rest. Blank means equal shares. A number that gives exactly equal shares is the same shares as blank, though it's kept as typed, and changing one to the other is listed as an amendment.
 - Each page is held to its own sample, and the weeks are the fewest in which every page's share of the daily visitors reaches it. A plan that needs over 10¹⁵ visitors on a page is refused, with the reason.
@@ -30,7 +33,12 @@ None.
 - If the amended plan's traffic needs more whole weeks than the duration to reach the samples, the form, the Plan tab and the summary say how many. The Duration check doesn't wait for them.
 - The error rates are fixed: 95% confidence across all comparisons, 80% power for each, and p < 0.001 to fail the traffic split.
 - Counts are running totals from the first day, through a day between that and today. If it's amended, the first day is the later of the original and the amended one. Today doesn't count toward the duration, since it isn't over.
-- The counts entered last are the ones that are judged. They're marked as a correction if their date isn't later than the last ones', or a total has gone down. Totals from a new first day are marked as that instead.
+- Counts stand until they're taken back, and the last that stand are the ones that are judged. They're marked as a correction if their date isn't later than that of the ones that stand before them, or a total has gone down. Totals from a new first day are marked as that instead.
+- `u` asks whether to take back the last counts that stand, and gives their last day. `y` saves that at once, `n` or Esc cancels, and the page's other keys do nothing meanwhile. If the save is refused or fails, the question closes. If no counts stand, a notice says so.
+- The verdict, the checks, the cautions, the lists of counts and the form's "was" hints go by the counts that stand. The Counts tab and the summary's Counts begin with a plain sentence that says how many sets were taken back, if any were.
+- Counts that were taken back stay in `experiment.json`, and can't be brought back. Even if none stand, a change to the plan is an amendment, and an alternative that they counted can't be dropped.
+- Wherever a rule speaks of the last counts without an alternative, or under other shares, it holds both for the last that were entered, even if they were taken back, and for the last that stand.
+- Counts can't be taken back if that would make the last that stand without an alternative, or under other shares, reach the first day. A notice gives the day to amend it to first. It's allowed if they reach the first day themselves, as they can where an earlier version added an alternative too late.
 - A verdict is still given, with a caution, if the plan was amended or was saved after its first day, if counts were corrected, or if earlier counts had already completed the original plan.
 - Every verdict on counts that run past the Duration check's last day has a caution, on the Results tab and in the summary. It says how many days past they run, counting the day that they run through even if it isn't over, and that unless those days were needed to reach the sample, choosing when to stop raises the chance of a false winner. A withheld verdict doesn't get it.
 - Differences are shown while the verdict is withheld, and are marked provisional.
