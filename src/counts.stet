@@ -22,6 +22,7 @@ pub data Counts {
   entered: Date,
   tallies: Tallies,
   traffic: Traffic? = none,  // the plan's, when these were entered, which `Experiment.record` sets
+  stands: Bool = true,       // until they're taken back
 } where through <= entered, "counts can't cover days after they were entered"
 
 pub fn Counts.alternatives(self) -> Alternatives { @tallies.size - 1 }

@@ -37,7 +37,7 @@ fn page_rows(edit form: CountsForm, order: [Text], experiment: Experiment) {
   })
 
   for page in 0..form.rows.size {
-    earlier = experiment.history.last()?.tallies.get(page)
+    earlier = experiment.latest_counts()?.tallies.get(page)
     (visitors, installs) = (2 * page + 1, 2 * page + 2)
     ui.row(gap: 1, () => {
       is_focused = ui.has_focus(order[visitors]) or ui.has_focus(order[installs])

@@ -20,7 +20,7 @@ pub type Experiment {
   pub readonly original: Plan,
   pub readonly saved: Date,
   pub readonly amendments: List<Amendment>,
-  pub readonly history: List<Counts>,
+  pub readonly history: List<Counts>,  // all that were entered, including any that were taken back
 }
   claim @amendments.is_empty() or not @history.is_empty(), "there are amendments but no counts"
   claim @history.all(counts => counts.tallies.size > @original.alternatives),
@@ -35,10 +35,9 @@ pub type Experiment {
     if not (old @history).is_empty() { @original == old @original and @saved == old @saved }
   }
 
-  // Amendments and counts are only ever added to.
-  claim every method {
-    (old @amendments).is_prefix_of(@amendments) and (old @history).is_prefix_of(@history)
-  }
+  // Amendments and counts are only ever added to, apart from the mark that `take_back` makes.
+  claim every method { (old @amendments).is_prefix_of(@amendments) }
+  claim every method except [take_back] { (old @history).is_prefix_of(@history) }
 
   // Nothing that comes later changes which days a set of counts covers.
   claim every method {
@@ -53,7 +52,26 @@ pub fn Experiment.new(plan: Plan, today: Date) -> Experiment {
   Experiment { original: plan, saved: today, amendments: [], history: [] }
 }
 
+// Counts that were taken back have still been seen, so they keep the original plan fixed.
 pub fn Experiment.has_results(self) -> Bool { not @history.is_empty() }
+
+// The position in `history` of the last counts before `end` that stand.
+pub fn Experiment.standing_before(self, end: Size) -> Size? {
+  claim if result is some(found) {
+    found < end
+      and @history[found].stands
+      and @history[found + 1..end].all(later => not later.stands)
+  } else {
+    @history[..end].all(counts => not counts.stands)
+  }
+
+  try @history[..end].find_last_where(counts => counts.stands)
+}
+
+pub fn Experiment.last_standing(self) -> Size? { @standing_before(@history.size) }
+
+// The counts that the results go by.
+pub fn Experiment.latest_counts(self) -> read Counts? { @history[try @last_standing()] }
 
 fn latest(original: Plan, amendments: [Amendment]) -> read Plan {
   if amendments.last() is some(amendment) { amendment.plan } else { original }
@@ -71,7 +89,7 @@ pub fn Experiment.plan(self) -> read Plan {
 pub fn Experiment.has_equal_shares(self) -> Bool {
   @original.shares().is_equal()
     and @plan().shares().is_equal()
-    and (@history.last()?.planned_shares().is_equal() else true)
+    and (@latest_counts()?.planned_shares().is_equal() else true)
 }
 
 // An amendment can put off the first day, but can't bring in traffic from before the original one.
@@ -202,12 +220,12 @@ pub fn Experiment.change_plan(edit self, plan: Plan, reason: Str, today: Date) {
   }
 }
 
-// The counts that were entered last are the ones that stand, so entering them again corrects them.
+// The results go by the last counts that stand, so entering them again corrects them.
 pub fn Experiment.record(edit self, counts: Counts) {
   require counts.tallies.size == @plan().pages()
 
   // They keep the shares that are planned now, whatever is amended later.
-  claim @history == old @history + [Counts { ..counts, traffic: @plan().traffic }]
+  claim @history == old @history + [Counts { ..counts, traffic: @plan().traffic, stands: true }]
   claim @history[@history.size - 1].planned_shares() == @plan().shares()
   claim @original == old @original and @saved == old @saved and @amendments == old @amendments
 
@@ -217,5 +235,18 @@ pub fn Experiment.record(edit self, counts: Counts) {
     @counted_from(@history.size - 1) == (old self).first_day()
   }
 
-  @history.push(Counts { ..counts, traffic: @plan().traffic })
+  @history.push(Counts { ..counts, traffic: @plan().traffic, stands: true })
+}
+
+// Marks the last counts that stand, which the caller names by their position, as taken back.
+pub fn Experiment.take_back(edit self, index: Size) {
+  require @last_standing() == index
+
+  claim @history.size == (old @history).size and every position, was in old @history {
+    @history[position] == if position == index { Counts { ..was, stands: false } } else { was }
+  }
+
+  claim @original == old @original and @saved == old @saved and @amendments == old @amendments
+
+  @history[index].stands = false
 }

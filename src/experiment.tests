@@ -1,4 +1,4 @@
-import ./samples { counts_through, day, plan_at, usual_plan }
+import ./samples { counts_through, day, plan_at, second_wins, take_back_last, usual_plan }
 import ./shares { Traffic }
 import ./verdict
 
@@ -104,6 +104,33 @@ test "however the shares change, no verdict mixes them and no counts' split chan
       }
     }
   }
+}
+
+test "counts that were taken back are kept, and still fix the original plan and their pages" {
+  var experiment = with_results()
+  take_back_last(edit experiment)
+  expect verdict.decide(experiment) == :withheld([:no_counts])
+  expect experiment.history == [Counts { ..with_results().history[0], stands: false }]
+
+  experiment.change_plan(bolder_plan(), "", day(3))
+  expect experiment.original == usual_plan() and experiment.amendments.size == 1
+  fewer = Plan { ..usual_plan(), alternatives: 1 }
+  expect experiment.change_plan(fewer, "", day(3)) fails DropsAlternative {}
+}
+
+test "counts that stand again run from the day that they did, and new ones from the new day" {
+  var experiment = with_results()
+  experiment.record(counts_through(14, second_wins))
+  experiment.record(counts_through(15, second_wins))
+  experiment.change_plan(Plan { ..usual_plan(), start: day(2) }, "", day(16))
+  take_back_last(edit experiment)
+  experiment.record(counts_through(15, second_wins))
+  expect verdict.decide(experiment) == :winners([2])
+
+  take_back_last(edit experiment)
+  expect verdict.decide(experiment) == :withheld([:short_duration, :moved_start])
+  experiment.change_plan(usual_plan(), "", day(16))
+  expect verdict.decide(experiment) == :winners([2])
 }
 
 test "saving the same plan again changes nothing" {

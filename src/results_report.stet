@@ -58,7 +58,7 @@ fn headline(experiment: Experiment) -> Block {
       if obstacles.has(:uneven_split) { :bad } else { :caution },
     )
     :winners(pages) => {
-      counts = experiment.history.last() else panic("a winner has counts")
+      counts = experiment.latest_counts() else panic("a winner has counts")
       :paragraph(announce(pages, counts), :good)
     }
     :current_page_wins => :paragraph(
@@ -100,7 +100,7 @@ fn split_words(counts: Counts) -> Text {
 }
 
 fn checks(experiment: Experiment, counts: Counts) -> Block {
-  proved require experiment.history.last() == counts
+  proved require experiment.latest_counts() == counts
   claim report_rules.is_checklist(result, experiment, counts)
 
   target = verdict.target(experiment)
@@ -174,7 +174,7 @@ fn traffic_shares(counts: Counts) -> Block {
 pub fn section(experiment: Experiment) -> List<Block> {
   claim result.first() is some(first)
     and report_rules.is_headline(first, verdict.decide(experiment))
-  claim if experiment.history.last() is some(counts) {
+  claim if experiment.latest_counts() is some(counts) {
     result is [_, checklist, figures, note, ..]
       and report_rules.is_checklist(checklist, experiment, counts)
       and report_rules.is_comparison(figures, counts)
@@ -182,7 +182,7 @@ pub fn section(experiment: Experiment) -> List<Block> {
   }
 
   // The shares follow just when they're unequal or the split fails.
-  claim if experiment.history.last() is some(counts) {
+  claim if experiment.latest_counts() is some(counts) {
     if counts.planned_shares().is_equal() and counts.passes_split() {
       result.size == 4
     } else {
@@ -191,7 +191,7 @@ pub fn section(experiment: Experiment) -> List<Block> {
   }
 
   var section: List<Block> = [headline(experiment)]
-  counts = experiment.history.last() else {
+  counts = experiment.latest_counts() else {
     section.push(:paragraph("The plan needs {plan_report.requirements(experiment)}.", :plain))
     return section
   }

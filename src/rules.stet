@@ -33,9 +33,14 @@ pub spec fn last_day(experiment: Experiment) -> Int {
   first_day(experiment) + 7 * longer_weeks(experiment) - 1
 }
 
+// The day from which the latest totals run, if any stand.
+pub spec fn totals_start(experiment: Experiment) -> Int? {
+  experiment.counted_from(try experiment.last_standing()).day_number()
+}
+
 // The latest totals run from the later start.
 pub spec fn is_counted_from_first_day(experiment: Experiment) -> Bool {
-  experiment.counted_from(experiment.history.size - 1).day_number() == first_day(experiment)
+  totals_start(experiment) == first_day(experiment)
 }
 
 // The longer duration's last day is counted, and was over when the counts were entered.
@@ -48,9 +53,9 @@ pub spec fn has_duration(experiment: Experiment, counts: Counts) -> Bool {
   is_counted_from_first_day(experiment) and reaches_last_day(experiment, counts)
 }
 
-// The counts that were entered last pass all three checks.
+// The last counts that stand pass all three checks.
 pub spec fn is_complete(experiment: Experiment) -> Bool {
-  experiment.history.last() is some(counts)
+  experiment.latest_counts() is some(counts)
     and has_sample(experiment, counts)
     and has_duration(experiment, counts)
     and counts.passes_split()

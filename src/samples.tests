@@ -49,5 +49,9 @@ pub fn experiment_through(
   experiment
 }
 
+pub fn take_back_last(edit experiment: Experiment) {
+  experiment.take_back(experiment.last_standing() else panic("some counts stand"))
+}
+
 // These meet the usual plan's sample, and only the second alternative beats the current page.
 pub const second_wins = [(5000, 1500), (5000, 1520), (5000, 1700)]

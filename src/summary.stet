@@ -13,13 +13,15 @@ pub fn title(experiment: Experiment) -> Text {
 
 // Whether these totals run from another day than those before, since the first day was amended.
 fn is_restart(experiment: Experiment, index: Size) -> Bool {
-  index > 0 and experiment.counted_from(index) != experiment.counted_from(index - 1)
+  experiment.standing_before(index) is some(previous)
+    and experiment.counted_from(index) != experiment.counted_from(previous)
 }
 
 // Running totals only grow, so counts that don't follow on from those before are a correction.
 fn is_correction(experiment: Experiment, index: Size) -> Bool {
-  if index == 0 or is_restart(experiment, index) { return false }
-  (before, after) = (experiment.history[index - 1], experiment.history[index])
+  previous = experiment.standing_before(index) else return false
+  if is_restart(experiment, index) { return false }
+  (before, after) = (experiment.history[previous], experiment.history[index])
   after.through <= before.through or any page, earlier in before.tallies {
     after.tallies.get(page) is some(later)
       and (later.visitors < earlier.visitors or later.installs < earlier.installs)
@@ -56,7 +58,9 @@ pub fn results(experiment: Experiment) -> List<Block> {
     )
   }
 
-  if any index in 0..experiment.history.size { is_correction(experiment, index) } {
+  if any index, counts in experiment.history {
+    counts.stands and is_correction(experiment, index)
+  } {
     cautions.push("Some counts were corrected. The earlier ones are still listed under Counts.")
   }
 
@@ -74,11 +78,15 @@ pub fn results(experiment: Experiment) -> List<Block> {
   section
 }
 
-// Every set of counts that was entered, the latest first.
+// Every set of counts that stands, the latest first.
 pub fn history(experiment: Experiment) -> List<Block> {
-  if not experiment.has_results() { return [:paragraph("No counts have been entered.", :plain)] }
+  if experiment.latest_counts() is none {
+    return [:paragraph("No counts have been entered.", :plain)]
+  }
+
   var section = List<Block>()
   for index, counts in reverse experiment.history {
+    if not counts.stands { continue }
     dates = "Through {counts.through}, entered on {counts.entered}"
     section.push(
       if is_correction(experiment, index) {
@@ -133,7 +141,7 @@ pub fn whole(experiment: Experiment) -> List<Block> {
     ).is_prefix_of(result[1..])
 
   var heading = title(experiment)
-  if experiment.history.last() is some(counts) { heading += ": results through {counts.through}" }
+  if experiment.latest_counts() is some(counts) { heading += ": results through {counts.through}" }
   var summary: List<Block> = [:heading(heading)]
   summary += results(experiment)
   summary.push(:heading("Plan"))

@@ -1,6 +1,9 @@
-import ./counts { Counts }
+import time
+import ./counts { Counts, Tally }
 import ./plan { Plan }
-import ./samples { counts_through, day, experiment_through, plan_at, second_wins, usual_plan }
+import ./samples {
+  counts_through, day, experiment_through, plan_at, second_wins, take_back_last, usual_plan,
+}
 
 const no_difference = [(4600, 1400), (4600, 1400), (4600, 1450)]
 
@@ -100,6 +103,55 @@ test "totals from a new first day aren't a correction, and their days count from
 
   experiment.record(counts_through(22, second_wins))
   expect verdict.overran_from(experiment) == day(21)
+}
+
+type Week = Int where 1 <= it <= 4
+type Outcome = Int where 0 <= it <= 5
+type Step = count(Week, Outcome) | take_back | start_in(Week)
+
+// The first counts always stand here, since without any an amendment would replace the plan.
+test "the summary reads as though the counts that were taken back had never been entered" (
+  steps: [Step; 10],
+) {
+  var experiment = experiment_through(7, no_difference)
+  var kept = List<Step>()
+  for step in steps {
+    if step is :take_back {
+      _ = kept.remove(kept.find_last_where(earlier => earlier is :count(_, _)) else continue)
+    } else {
+      kept.push(step)
+    }
+
+    step.apply(edit experiment)
+    var never_entered = experiment_through(7, no_difference)
+    for earlier in kept { earlier.apply(edit never_entered) }
+    expect whole(experiment) == whole(never_entered)
+  }
+}
+
+fn Step.apply(self, edit experiment: Experiment) {
+  match self {
+    :count(weeks, outcome) => {
+      through = time.days_between(day(1), experiment.first_day()) + 7 * weeks
+      experiment.record(counts_through(through, outcomes[outcome]))
+    }
+    :take_back => take_back_last(edit experiment)
+    :start_in(week) =>
+      experiment.change_plan(Plan { ..usual_plan(), start: day(7 * week - 6) }, "", day(99))
+  }
+}
+
+test "no figures that were taken back make any difference to the summary" (
+  entered: Experiment,
+  figures: Tally,
+) {
+  var experiment = copy entered, mistyped = copy entered
+  pages = entered.plan().pages()
+  mistyped.record(counts_through(14, List.filled(pages, (figures.visitors, figures.installs))))
+  experiment.record(counts_through(14, List.filled(pages, (5000, 1500))))
+  take_back_last(edit experiment)
+  take_back_last(edit mistyped)
+  expect to_text(mistyped) == to_text(experiment)
 }
 
 test "the method says that the pages share the traffic equally only if they do" {

@@ -74,7 +74,7 @@ pub fn obstacles(experiment: Experiment) -> List<Obstacle> {
   claim result.is_empty() == rules.is_complete(experiment)
 
   // Each reason is given just when it's true.
-  claim if experiment.history.last() is some(counts) {
+  claim if experiment.latest_counts() is some(counts) {
     not result.has(:no_counts)
       and result.has(:uncounted_page) == (counts.tallies.size <= experiment.plan().alternatives)
       and result.has(:short_sample) == not rules.meets_larger_samples(experiment, counts)
@@ -85,21 +85,21 @@ pub fn obstacles(experiment: Experiment) -> List<Obstacle> {
     result == [:no_counts]
   }
 
-  counts = experiment.history.last() else return [:no_counts]
+  index = experiment.last_standing() else return [:no_counts]
+  counts = experiment.history[index]
   var found = failed_checks(counts, target(experiment))
   if counts.tallies.size < experiment.plan().pages() { found.push(:uncounted_page) }
-  if experiment.counted_from(experiment.history.size - 1) != experiment.first_day() {
-    found.push(:moved_start)
-  }
-
+  if experiment.counted_from(index) != experiment.first_day() { found.push(:moved_start) }
   found
 }
 
 // If counts completed the original plan and the experiment went on anyway, returns their last day.
 pub fn overran_from(experiment: Experiment) -> Date? {
-  latest = try experiment.history.last()
+  latest = try experiment.latest_counts()
   plan = experiment.original
   for index, counts in experiment.history {
+    if not counts.stands { continue }
+
     // The first counts always ran from the original start, though the first version's folders
     // don't say so.
     from = experiment.counted_from(index)
@@ -115,14 +115,14 @@ pub fn overran_from(experiment: Experiment) -> Date? {
 
 // If there's a verdict on counts that run past the last day, returns by how many days.
 pub fn days_late(experiment: Experiment) -> Int? {
-  claim if experiment.history.last() is some(counts) and rules.is_complete(experiment) {
+  claim if experiment.latest_counts() is some(counts) and rules.is_complete(experiment) {
     past = counts.through.day_number() - rules.last_day(experiment)
     if result is some(days) { days == past and past > 0 } else { past <= 0 }
   } else {
     result is none
   }
 
-  counts = try experiment.history.last()
+  counts = try experiment.latest_counts()
   if not obstacles(experiment).is_empty() { return none }
   needed = target(experiment)
   days = time.days_between(needed.start, counts.through) + 1 - needed.days()
@@ -231,36 +231,35 @@ spec fn fulfills(counts: Counts, plan: Plan) -> Bool {
 pub fn decide(experiment: Experiment) -> Verdict {
   // There's no winner before the plan is fulfilled, however it was amended, or on an uneven split.
   claim if result is not :withheld(_) {
-    experiment.history.last() is some(counts)
+    experiment.latest_counts() is some(counts)
       and fulfills(counts, experiment.original)
       and fulfills(counts, experiment.plan())
       and counts.passes_split()
   }
 
   // A verdict never rests on traffic from before the original plan, or on fewer days than it asked.
-  claim if result is not :withheld(_) and experiment.history.last() is some(counts) {
-    from = experiment.counted_from(experiment.history.size - 1).day_number()
-    from >= experiment.original.start.day_number()
+  claim if result is not :withheld(_) and experiment.latest_counts() is some(counts) {
+    rules.totals_start(experiment) is some(from)
+      and from >= experiment.original.start.day_number()
       and counts.through.day_number() - from + 1 >= 7 * experiment.original.weeks()
   }
 
   // It's on counts entered under the plan's shares, whose totals start after the last other ones.
   claim if result is not :withheld(_)
       and rules.keeps_shares_apart(experiment)
-      and experiment.history.last() is some(judged) {
+      and experiment.latest_counts() is some(judged) {
     planned = experiment.plan().shares()
     judged.planned_shares() == planned
       and if experiment.history.last_where(counts => counts.planned_shares() != planned)
           is some(other) {
-            other.through.day_number()
-              < experiment.counted_from(experiment.history.size - 1).day_number()
+            rules.totals_start(experiment) is some(from) and other.through.day_number() < from
           } else {
             true
           }
   }
 
   // Nothing else holds up the verdict on a plan that wasn't amended.
-  claim if experiment.amendments.is_empty() and experiment.history.last() is some(counts) {
+  claim if experiment.amendments.is_empty() and experiment.latest_counts() is some(counts) {
     if fulfills(counts, experiment.original) and counts.passes_split() {
       result is not :withheld(_)
     }
@@ -272,12 +271,12 @@ pub fn decide(experiment: Experiment) -> Verdict {
 
   // The winners are just the pages that the latest counts show to be best.
   claim if rules.is_complete(experiment) {
-    experiment.history.last() is some(counts) and result.follows_from(counts)
+    experiment.latest_counts() is some(counts) and result.follows_from(counts)
   }
 
   // Nobody is told to switch to a page that did no better, or that the current page beat one that
   // did as well.
-  claim if experiment.history.last() is some(counts) {
+  claim if experiment.latest_counts() is some(counts) {
     current = counts.tallies[0]
     match result {
       :winners(pages) => every page in pages {
@@ -292,5 +291,5 @@ pub fn decide(experiment: Experiment) -> Verdict {
 
   found = obstacles(experiment)
   if not found.is_empty() { return :withheld(found) }
-  compare_pages(experiment.history.last() else panic("having no counts is an obstacle"))
+  compare_pages(experiment.latest_counts() else panic("having no counts is an obstacle"))
 }
