@@ -118,12 +118,31 @@ pub type StartRule =
 // `earliest` meets both rules, and `rule` is the one that sets it.
 pub data StartsTooSoon { earliest: Date, rule: StartRule }
 
+// Whether the last counts of this kind run through this day or later, or the last that stand do.
+// Counts that were taken back still show which pages were running, and under which shares.
+spec fn Experiment.last_reach(self, day: Int, is_of_kind: fn(Counts) -> Bool) -> Bool {
+  (@history.last_where(is_of_kind) is some(entered) and day <= entered.through.day_number())
+    or (@history.last_where(counts => counts.stands and is_of_kind(counts)) is some(standing)
+      and day <= standing.through.day_number())
+}
+
+// The first day that `last_reach` is false for, or none if there are no counts of this kind.
+fn Experiment.day_after_last(self, is_of_kind: fn(Counts) -> Bool) -> Date? {
+  var through = (try @history.last_where(is_of_kind)).through
+  if @history.last_where(counts => counts.stands and is_of_kind(counts)) is some(standing) {
+    through = max(through, standing.through)
+  }
+
+  day_after(through)
+}
+
+fn day_after(through: Date) -> Date { through.plus_days(1) else panic("counts end by today") }
+
 // Whether starting on this day adds the page to, or moves it back onto, a day that the last counts
 // without it cover.
 spec fn Experiment.is_too_soon_for(self, page: Int, start: Int) -> Bool {
   (page > @plan().alternatives or start < @plan().start.day_number())
-    and @history.last_where(counts => counts.tallies.size <= page) is some(missed)
-    and start <= missed.through.day_number()
+    and @last_reach(start, counts => counts.tallies.size <= page)
 }
 
 spec fn Experiment.is_too_soon(self, start: Int, alternatives: Int) -> Bool {
@@ -142,8 +161,7 @@ fn Experiment.earliest_start(self, alternatives: Alternatives) -> Date? {
       @is_too_soon(start, page - 1) == (earliest is some(limit) and start < limit.day_number())
     }
 
-    missed = @history.last_where(counts => counts.tallies.size <= page) else continue
-    var allowed = missed.through.plus_days(1) else panic("counts end by today")
+    var allowed = @day_after_last(counts => counts.tallies.size <= page) else continue
 
     // An earlier version may have added it late, and then the first day can stay where it is.
     if page <= @plan().alternatives and @plan().start < allowed { allowed = @plan().start }
@@ -157,8 +175,7 @@ fn Experiment.earliest_start(self, alternatives: Alternatives) -> Date? {
 // last counts under other shares cover.
 spec fn Experiment.mixes_shares(self, start: Int, planned: Shares) -> Bool {
   (planned != @plan().shares() or start < @plan().start.day_number())
-    and @history.last_where(counts => counts.planned_shares() != planned) is some(other)
-    and start <= other.through.day_number()
+    and @last_reach(start, counts => counts.planned_shares() != planned)
 }
 
 // Returns none if a plan with these shares may start on any day.
@@ -167,8 +184,7 @@ fn Experiment.earliest_start_under(self, planned: Shares) -> Date? {
     @mixes_shares(start, planned) == (result is some(limit) and start < limit.day_number())
   }
 
-  other = try @history.last_where(counts => counts.planned_shares() != planned)
-  allowed = other.through.plus_days(1) else panic("counts end by today")
+  allowed = try @day_after_last(counts => counts.planned_shares() != planned)
 
   // Adding an alternative late, as an earlier version could, also changed the shares late.
   if planned == @plan().shares() and @plan().start < allowed { @plan().start } else { allowed }
@@ -238,15 +254,38 @@ pub fn Experiment.record(edit self, counts: Counts) {
   @history.push(Counts { ..counts, traffic: @plan().traffic, stands: true })
 }
 
+// Counts may have corrected the last day to an earlier one, and an amendment relied on that. If
+// taking back `history[index]` would make the last counts of this kind that stand reach the first
+// day, returns the day after those.
+fn Experiment.start_needed_without(self, index: Size, is_of_kind: fn(Counts) -> Bool) -> Date? {
+  taken = @history[index]
+  if not is_of_kind(taken) or taken.through >= @first_day() { return none }
+  earlier = try @history[..index].last_where(counts => counts.stands and is_of_kind(counts))
+  if earlier.through >= @first_day() { day_after(earlier.through) } else { none }
+}
+
 // Marks the last counts that stand, which the caller names by their position, as taken back.
 pub fn Experiment.take_back(edit self, index: Size) {
   require @last_standing() == index
 
+  claim if fails { self == old self }
   claim @history.size == (old @history).size and every position, was in old @history {
-    @history[position] == if position == index { Counts { ..was, stands: false } } else { was }
+    @history[position]
+      == if succeeds and position == index { Counts { ..was, stands: false } } else { was }
   }
 
   claim @original == old @original and @saved == old @saved and @amendments == old @amendments
+
+  for page in 1..@plan().pages() {
+    if @start_needed_without(index, counts => counts.tallies.size <= page) is some(earliest) {
+      fail StartsTooSoon { earliest, rule: :added_alternative }
+    }
+  }
+
+  planned = @plan().shares()
+  if @start_needed_without(index, counts => counts.planned_shares() != planned) is some(earliest) {
+    fail StartsTooSoon { earliest, rule: :changed_shares }
+  }
 
   @history[index].stands = false
 }

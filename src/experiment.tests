@@ -106,6 +106,50 @@ test "however the shares change, no verdict mixes them and no counts' split chan
   }
 }
 
+type Event = step(Step) | take_back
+
+test "whatever is taken back, the first day stays after the last counts under other shares" (
+  events: [Event; 16],
+) {
+  var experiment = Experiment.new(Setup.one_blank.plan(1), day(0)), setup = Setup.one_blank
+  var entered = List<(Setup, Int)>(), standing = List<(Setup, Int)>()
+  for event in events {
+    match event {
+      :step(:replan(wanted, week, is_day_early)) => {
+        experiment.change_plan(wanted.plan(7 * week + 1 - Int(is_day_early)), "", day(99)) catch _ {
+          continue
+        }
+
+        setup = wanted
+      }
+      :step(:count(weeks)) => {
+        through = time.days_between(day(1), experiment.first_day()) + max(7 * weeks, 1)
+        experiment.record(counts_through(through, List.filled(setup.alternatives + 1, (900, 90))))
+        entered.push((setup, through))
+        standing.push((setup, through))
+      }
+      :take_back => if not standing.is_empty() {
+        rest = standing[..standing.size - 1]
+        take_back_last(edit experiment) catch _ {
+          expect mixes(rest, setup, experiment.first_day())
+          continue
+        }
+
+        _ = standing.pop()
+      }
+    }
+
+    expect experiment.latest_counts()?.through == standing.last().map(entry => day(entry.1))
+    for counted in [entered, standing] { expect not mixes(counted, setup, experiment.first_day()) }
+  }
+}
+
+// Whether the last of these counts under another division run through `first_day` or later.
+fn mixes(counted: [(Setup, Int)], setup: Setup, first_day: Date) -> Bool {
+  counted.last_where(entry => entry.0.division != setup.division) is some((_, through))
+    and day(through) >= first_day
+}
+
 test "counts that were taken back are kept, and still fix the original plan and their pages" {
   var experiment = with_results()
   take_back_last(edit experiment)
@@ -116,6 +160,47 @@ test "counts that were taken back are kept, and still fix the original plan and 
   expect experiment.original == usual_plan() and experiment.amendments.size == 1
   fewer = Plan { ..usual_plan(), alternatives: 1 }
   expect experiment.change_plan(fewer, "", day(3)) fails DropsAlternative {}
+}
+
+// The usual plan with another alternative or other shares, and the rule that limits its first day.
+fn each_new_division() -> (Plan, StartRule) {
+  each(
+    (Plan { ..usual_plan(), alternatives: 3 }, StartRule.added_alternative),
+    (plan_at(2, 50), StartRule.changed_shares),
+  )
+}
+
+test "new pages or shares start after the last counts entered, and after the last that stand" {
+  (plan, rule) = each_new_division()
+  (standing, taken_back) = each((7, 14), (14, 7))
+  var experiment = with_results()
+  for last_day in [standing, taken_back] {
+    experiment.record(counts_through(last_day, second_wins))
+  }
+
+  take_back_last(edit experiment)
+  expect experiment.start_limit(plan) == StartsTooSoon { earliest: day(15), rule }
+
+  // If it was the day that was mistyped, entering the right one frees the days after it.
+  experiment.record(counts_through(7, second_wins))
+  expect experiment.start_limit(plan) == StartsTooSoon { earliest: day(8), rule }
+}
+
+test "a last day that an amendment relied on can't be taken back until the first day is put off" {
+  (plan, rule) = each_new_division()
+  var experiment = with_results()
+  for last_day in [14, 7] { experiment.record(counts_through(last_day, second_wins)) }
+  experiment.change_plan(Plan { ..plan, start: day(each(8, 14)) }, "", day(20))
+  before = copy experiment
+  take_back_last(edit experiment) catch refusal {
+    expect refusal == StartsTooSoon { earliest: day(15), rule }
+  }
+
+  expect experiment == before
+
+  experiment.change_plan(Plan { ..plan, start: day(15) }, "", day(20))
+  take_back_last(edit experiment)
+  expect experiment.latest_counts()?.through == day(14)
 }
 
 test "counts that stand again run from the day that they did, and new ones from the new day" {

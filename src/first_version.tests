@@ -6,7 +6,7 @@ import json
 import system { FakeDisk }
 import time { Date }
 import ./experiment { Experiment, StartsTooSoon }
-import ./samples { counts_through, day, usual_plan }
+import ./samples { counts_through, day, take_back_last, usual_plan }
 import ./storage
 import ./verdict { Verdict }
 
@@ -77,6 +77,12 @@ test "a folder whose alternative came late can't keep its first day under new sh
     earliest: Date { year: 2026, month: 12, day: 15 },
     rule: :changed_shares,
   }
+}
+
+test "a folder whose alternative came late can have all of its counts taken back" {
+  var experiment = json.decode_saved<Experiment>(added_late)
+  for _ in 0..experiment.history.size { take_back_last(edit experiment) }
+  expect verdict.decide(experiment) == :withheld([:no_counts])
 }
 
 // The first build that had unequal shares saved this, with counts at 10 and then at 37.5.

@@ -61,12 +61,23 @@ pub spec fn is_complete(experiment: Experiment) -> Bool {
     and counts.passes_split()
 }
 
+// The last counts of this kind that were entered end before this day, and so do the last that
+// stand.
+pub spec fn last_end_before(
+  experiment: Experiment,
+  day: Int,
+  is_of_kind: fn(Counts) -> Bool,
+) -> Bool {
+  entered = experiment.history.last_where(is_of_kind)
+  standing = experiment.history.last_where(counts => counts.stands and is_of_kind(counts))
+  (if entered is some(counts) { counts.through.day_number() < day })
+    and (if standing is some(counts) { counts.through.day_number() < day })
+}
+
 // No alternative is credited with a day that the last counts without it cover.
 pub spec fn credits_no_missed_day(experiment: Experiment) -> Bool {
   every page in 1..=experiment.plan().alternatives {
-    if experiment.history.last_where(counts => counts.tallies.size <= page) is some(missed) {
-      missed.through.day_number() < first_day(experiment)
-    }
+    last_end_before(experiment, first_day(experiment), counts => counts.tallies.size <= page)
   }
 }
 
@@ -74,9 +85,7 @@ pub spec fn credits_no_missed_day(experiment: Experiment) -> Bool {
 // cover.
 pub spec fn keeps_shares_apart(experiment: Experiment) -> Bool {
   planned = experiment.plan().shares()
-  other =
-    experiment.history.last_where(counts => counts.planned_shares() != planned) else return true
-  other.through.day_number() < first_day(experiment)
+  last_end_before(experiment, first_day(experiment), counts => counts.planned_shares() != planned)
 }
 
 // In exact arithmetic, a greater share of its visitors installed.

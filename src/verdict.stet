@@ -250,12 +250,8 @@ pub fn decide(experiment: Experiment) -> Verdict {
       and experiment.latest_counts() is some(judged) {
     planned = experiment.plan().shares()
     judged.planned_shares() == planned
-      and if experiment.history.last_where(counts => counts.planned_shares() != planned)
-          is some(other) {
-            rules.totals_start(experiment) is some(from) and other.through.day_number() < from
-          } else {
-            true
-          }
+      and rules.totals_start(experiment) is some(from)
+      and rules.last_end_before(experiment, from, counts => counts.planned_shares() != planned)
   }
 
   // Nothing else holds up the verdict on a plan that wasn't amended.
