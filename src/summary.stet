@@ -78,13 +78,26 @@ pub fn results(experiment: Experiment) -> List<Block> {
   section
 }
 
-// Every set of counts that stands, the latest first.
+fn taken_back_words(sets: Int) -> Text {
+  if sets == 1 {
+    "1 set was taken back, and isn't listed."
+  } else {
+    "{sets.with_commas()} sets were taken back, and aren't listed."
+  }
+}
+
+// How many sets of counts were taken back, and then every set that stands, the latest first.
 pub fn history(experiment: Experiment) -> List<Block> {
-  if experiment.latest_counts() is none {
-    return [:paragraph("No counts have been entered.", :plain)]
+  var section = List<Block>()
+  taken_back = experiment.history.count(counts => not counts.stands)
+  if taken_back > 0 {
+    section.push(:paragraph(taken_back_words(taken_back), :plain))
   }
 
-  var section = List<Block>()
+  if experiment.latest_counts() is none {
+    section.push(:paragraph("No counts have been entered.", :plain))
+  }
+
   for index, counts in reverse experiment.history {
     if not counts.stands { continue }
     dates = "Through {counts.through}, entered on {counts.entered}"

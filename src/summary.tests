@@ -105,6 +105,19 @@ test "totals from a new first day aren't a correction, and their days count from
   expect verdict.overran_from(experiment) == day(21)
 }
 
+test "the sets that were taken back are counted, even when none stand" {
+  var experiment = experiment_through(7, no_difference)
+  experiment.record(counts_through(14, second_wins))
+  take_back_last(edit experiment)
+  expect blocks.to_text(history(experiment))
+    .starts_with("1 set was taken back, and isn't listed.\n\nThrough 2027-03-07")
+
+  take_back_last(edit experiment)
+  expect blocks.to_text(history(experiment))
+    == "2 sets were taken back, and aren't listed.\n\nNo counts have been entered.\n"
+  expect results(experiment) == results(Experiment.new(usual_plan(), day(0)))
+}
+
 type Week = Int where 1 <= it <= 4
 type Outcome = Int where 0 <= it <= 5
 type Step = count(Week, Outcome) | take_back | start_in(Week)
@@ -114,10 +127,11 @@ test "the summary reads as though the counts that were taken back had never been
   steps: [Step; 10],
 ) {
   var experiment = experiment_through(7, no_difference)
-  var kept = List<Step>()
+  var kept = List<Step>(), taken_back = 0
   for step in steps {
     if step is :take_back {
       _ = kept.remove(kept.find_last_where(earlier => earlier is :count(_, _)) else continue)
+      taken_back += 1
     } else {
       kept.push(step)
     }
@@ -125,7 +139,13 @@ test "the summary reads as though the counts that were taken back had never been
     step.apply(edit experiment)
     var never_entered = experiment_through(7, no_difference)
     for earlier in kept { earlier.apply(edit never_entered) }
-    expect whole(experiment) == whole(never_entered)
+    var expected = whole(never_entered)
+    if taken_back > 0 {
+      heading = expected.find(:heading("Counts")) else panic("the summary lists the counts")
+      expected.insert(heading + 1, :paragraph(taken_back_words(taken_back), :plain))
+    }
+
+    expect whole(experiment) == expected
   }
 }
 
