@@ -8,7 +8,11 @@ import ./experiment { DropsAlternative, Experiment, StartRule, StartsTooSoon }
 import ./plan_form { Field, PlanForm, too_many_visitors }
 import ./storage
 
-pub type Screen = planning(PlanForm) | counting(CountsForm) | results
+pub type Screen =
+  | planning(PlanForm)
+  | counting(CountsForm)
+  | results
+  | taking_back(Size)  // asks about the counts at this position in the history
 
 pub data Notice { message: Text, tone: Tone }
 
@@ -37,7 +41,7 @@ fn App.catch_up(edit self, latest: Experiment) {
   match edit @screen {
     :planning(form) => if @experiment is some(seen) { form.follow(seen.plan(), latest.plan()) }
     :counting(form) => form.fit(latest)
-    :results => {}
+    :results | :taking_back(_) => {}
   }
 
   @experiment = latest
@@ -134,6 +138,26 @@ pub fn App.save_counts(edit self, form: CountsForm, today: Date) {
   var changed = copy @saved()
   changed.record(form.to_counts(today))
   @commit(changed, "The counts are saved.", hint: " Press w to write the summary.")
+}
+
+pub fn App.begin_taking_back(edit self) {
+  index = @saved().last_standing() else return @tell("There are no counts to take back.", :caution)
+  @screen = :taking_back(index)
+}
+
+pub fn App.take_back(edit self, index: Size) {
+  // The question closes even if the save is refused, since other counts may then be the last.
+  @screen = :results
+  var changed = copy @saved()
+  changed.take_back(index) catch refusal {
+    advice = "Amend the first day to {refusal.earliest} or later, and try again."
+    return @tell(
+      "Not taken back: earlier counts would stand again. {explain(refusal.rule)} {advice}",
+      :bad,
+    )
+  }
+
+  @commit(changed, "The counts through {changed.history[index].through} are taken back.")
 }
 
 pub fn App.write_summary(edit self) {

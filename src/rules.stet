@@ -123,9 +123,17 @@ pub spec fn is_winner(counts: Counts, page: Int) -> Bool {
   }
 }
 
-// Nothing that was entered is altered or removed, and nor is a plan that has results.
+// These counts are as they were, unless they were the last that stood and are now taken back.
+spec fn keeps_counts(was: Experiment, now: Experiment, index: Int) -> Bool {
+  was.history.get(index) is some(before)
+    and now.history.get(index) is some(after)
+    and (after == before
+      or (was.last_standing() == index and after == Counts { ..before, stands: false }))
+}
+
+// Nothing that was entered is otherwise altered or removed, and nor is a plan that has results.
 pub spec fn is_kept(was: Experiment, now: Experiment) -> Bool {
-  was.history.is_prefix_of(now.history)
+  (every index in 0..was.history.size { keeps_counts(was, now, index) })
     and was.amendments.is_prefix_of(now.amendments)
     and (was.history.is_empty() or (now.original == was.original and now.saved == was.saved))
 }

@@ -53,6 +53,11 @@ fn open_screen(edit app: App, today: Date) {
       }
     }
     :results => results_page(edit app, today)
+    :taking_back(index) => {
+      asked = copy index
+      results_page(edit app, today)
+      ask_to_take_back(edit app, asked)
+    }
   }
 }
 
@@ -79,7 +84,19 @@ fn results_page(edit app: App, today: Date) {
 
   change_help = if experiment.has_results() { "amend plan" } else { "edit plan" }
   if ui.is_pressed(:char('c'), help: "enter counts") { app.begin_counts(today) }
+  if ui.is_pressed(:char('u'), help: "take back counts") { app.begin_taking_back() }
   if ui.is_pressed(:char('p'), help: change_help) { app.begin_change() }
   if ui.is_pressed(:char('w'), help: "write summary") { app.write_summary() }
   if ui.is_pressed(:char('q'), help: "quit") { ui.quit() }
+}
+
+// While it's open, the keys of the page behind it do nothing.
+fn ask_to_take_back(edit app: App, index: Size) {
+  through = app.saved().history[index].through
+  ui.dialog("take back", "Take back counts", () => {
+    ui.text("Take back the counts through {through}? (y/n)")
+    if ui.is_pressed(:char('y'), help: "take back") { app.take_back(index) }
+    if ui.is_pressed(:char('n'), help: "keep") { app.screen = :results }
+    if ui.is_pressed(:escape, help: "cancel") { app.screen = :results }
+  })
 }
