@@ -113,9 +113,15 @@ pub fn App.save_plan(edit self, form: PlanForm, today: Date) {
     fail match e {
       DropsAlternative(_) =>
         Field.alternatives.problem("An alternative that has counts can't be dropped.")
-      StartsTooSoon(refusal) => Field.start.problem(
-        "{explain(refusal.rule)} The earliest first day allowed is {refusal.earliest}."
-      )
+      StartsTooSoon(refusal) => {
+        var words: Text =
+          "{explain(refusal.rule)} The earliest first day allowed is {refusal.earliest}."
+        if changed.history.any(counts => not counts.stands) {
+          words += " Counts that were taken back apply too."
+        }
+
+        Field.start.problem(words)
+      }
     }
   }
 

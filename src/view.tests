@@ -538,7 +538,7 @@ test "at 80 by 24, each field is seen together with the samples, the weeks and a
   rates = each("30\r10", "0.01\r0.01")
   var user = User.new(day(20))
   _ = user.press("Icons\r1\r{rates}\r1\r99\r{clear}{day(1)}{save}")
-  _ = user.press(enter_counts("{day(7)}", [(1, 0), (99, 9)]))
+  _ = user.press(enter_counts("{day(7)}", [(1, 0), (99, 9)]) + each("", "uy"))
   _ = user.press(amend(each(1, 2, 99), "{day(1)}", "1.25").trim_suffix(save) + "\rRisky")
 
   // The first Enter goes to the button, which may scroll the form.
@@ -793,6 +793,19 @@ test "wherever taking back fails, trying again takes back only the same counts" 
   }
 
   expect storage.load("acme")?.history.map(counts => counts.stands) == [true, false]
+}
+
+test "with every count taken back, the plan is still amended, and can't be fitted to them" {
+  var user = User.having_entered(counts_b + "uy")
+  before = storage.load("acme")
+  screen = unwrapped(user.press(each(amend(3, "2026-12-01"), amend(2, "2026-12-01", "50"))))
+  expect screen.contains("Amend the plan") and storage.load("acme") == before
+  expect screen.contains("allowed is 2026-12-15. Counts that were taken back apply too.")
+  for words in ["First day", "Run it for", "needs"] { expect screen.contains(words) }
+
+  _ = user.press(escape)
+  expect user.press("p\r\r\r{clear}20{save}").contains("The amendment is saved.")
+  expect user.press(enter_counts("2026-12-14", [(2300, 690); 3])).contains("2,300 of 4,558")
 }
 
 test "a refusal to take counts back says which first day would allow it" {
