@@ -96,6 +96,15 @@ test "a folder with unequal shares opens with the same samples, weeks, splits an
   expect verdict.decide(experiment) == :winners([1])
 }
 
+// The first build that could take counts back saved this, with its second and fourth sets taken
+// back.
+const taken_back: [u8] = embed "golden/taken_back.json"
+
+test "a folder's counts that were taken back stay so" {
+  expect reopen(taken_back) == (4558, 2, :winners([2]))
+  expect storage.load("acme")?.history.map(counts => counts.stands) == [true, false, true, false]
+}
+
 // Where the verdict changes, when each alternative has `visitors`.
 data Edge {
   alternatives: Int,

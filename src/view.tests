@@ -1,9 +1,10 @@
 // These type into the whole view, with a fake disk and no terminal.
 import io
 import system { FakeDisk }
+import ./counts { Counts }
 import ./plan { Plan }
 import ./plan_form { Field, PlanForm }
-import ./samples { day, second_wins, usual_plan }
+import ./samples { counts_through, day, second_wins, usual_plan }
 import ./storage
 
 with Fs, Disk, FileInfo, FileControl = FakeDisk.new()
@@ -909,6 +910,7 @@ table Task | keys: Str {
   rename   | "p!\x13"
   resave   | "p\x13"
   mistype  | "p\r!\x13"
+  retract  | "uy"
 }
 
 test "whatever two windows save, summary.txt is current or gone, and each old one is kept" (
@@ -939,9 +941,41 @@ test "whatever two windows save, summary.txt is current or gone, and each old on
   }
 }
 
+type Move = enter | ask | agree | decline
+
+test "whatever two windows do, just the counts that y answers for are taken back" (
+  steps: [(Bool, Move); 16],
+) {
+  var users = [User.returning(day(30)), User.new(day(30))]
+  for number, (is_second, move) in steps {
+    edit user = users[Int(is_second)]
+    question = user.press("")
+    var expected = (storage.load("acme") else panic("it was saved")).history
+
+    // Each set has its own day, so the question names just one.
+    screen = user.press(match move {
+      :enter => "n" + enter_counts("{day(number + 1)}", second_wins) + save
+      :ask => "u"
+      :agree => "y"
+      :decline => "n"
+    })
+
+    if move == :enter {
+      expected.push(Counts { ..counts_through(number + 1, second_wins), entered: day(30) })
+    }
+
+    for edit counts in expected {
+      is_asked = question.contains("Take back the counts through {counts.through}?")
+      if is_asked and move == :agree and not screen.contains("Not saved") { counts.stands = false }
+    }
+
+    expect storage.load("acme")?.history == expected
+  }
+}
+
 test "every screen can be drawn at any size" (columns: u8, rows: u8) {
   var user = User.returning(day(15))
   user.session.resize((Int(columns), Int(rows)))
-  for keys in ["c\r", winning_counts, right, right, right, "p"] { _ = user.press(keys) }
+  for keys in ["c\r", winning_counts, right, right, right, "u", "n", "p"] { _ = user.press(keys) }
   expect user.app.screen is :planning(_) and user.app.saved().has_results()
 }

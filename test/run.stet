@@ -1,7 +1,7 @@
 // Types into the built program, PROGRAM, on a terminal of its own, and checks what it draws.
 //
-// It takes the largest plan and the largest counts through to a summary, and then supersedes that.
-// It does so with equal shares, and then with unequal ones.
+// It takes the largest plan and the largest counts through to a summary, and then supersedes that
+// and takes the counts back. It does so with equal shares, and then with unequal ones.
 import exec
 import io
 import net
@@ -54,6 +54,15 @@ fn run_largest(traffic: Str, needs: Str, current: Int, alternative: Int) {
   terminal.add("p again\x13".bytes)
   wait_for(terminal, edit screen, "The old summary is now summary-superseded-1.txt")
   if io.exists("acme/summary.txt") { panic("the old summary is still there") }
+
+  terminal.add("u".bytes)
+  wait_for(terminal, edit screen, "Take back the counts through")
+  terminal.add("yw".bytes)
+  wait_for(terminal, edit screen, "The summary is in summary.txt")
+  summary = io.read_text("acme/summary.txt")
+  if not summary.contains("1 set was taken back") or summary.contains("Alternative 99") {
+    panic("the counts weren't taken back")
+  }
 
   terminal.add("q".bytes)
 
