@@ -6,6 +6,7 @@ import ./blocks { Tone }
 import ./counts_form { CountsForm }
 import ./experiment { DropsAlternative, Experiment, StartRule, StartsTooSoon }
 import ./plan_form { Field, PlanForm, too_many_visitors }
+import ./rules
 import ./storage
 
 pub type Screen =
@@ -102,6 +103,8 @@ table explain(rule: StartRule) -> Str {
 }
 
 pub fn App.save_plan(edit self, form: PlanForm, today: Date) {
+  claim before storage.save(_, seen, changed) { rules.is_fair_save(seen, changed) }
+
   plan = form.to_plan()
   if too_many_visitors(plan) is some(problem) { fail problem }
   if @experiment is none {
@@ -141,6 +144,8 @@ pub fn App.begin_counts(edit self, today: Date) {
 }
 
 pub fn App.save_counts(edit self, form: CountsForm, today: Date) {
+  claim before storage.save(_, seen, changed) { rules.is_fair_save(seen, changed) }
+
   var changed = copy @saved()
   changed.record(form.to_counts(today))
   @commit(changed, "The counts are saved.", hint: " Press w to write the summary.")
@@ -152,6 +157,13 @@ pub fn App.begin_taking_back(edit self) {
 }
 
 pub fn App.take_back(edit self, index: Size) {
+  claim before storage.save(_, seen, changed) { rules.is_fair_save(seen, changed) }
+
+  // What's saved takes back the counts that were asked about, and no others.
+  claim before storage.save(_, seen, changed) {
+    seen is some(was) and rules.takes_back_only(was, changed, index)
+  }
+
   // The question closes even if the save is refused, since other counts may then be the last.
   @screen = :results
   var changed = copy @saved()

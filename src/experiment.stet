@@ -3,6 +3,7 @@ import json { Json }
 import time { Date }
 import ./counts { Counts }
 import ./plan { Plan }
+import ./rules
 import ./shares { Shares }
 import ./stats { Alternatives }
 
@@ -71,7 +72,11 @@ pub fn Experiment.standing_before(self, end: Size) -> Size? {
 pub fn Experiment.last_standing(self) -> Size? { @standing_before(@history.size) }
 
 // The counts that the results go by.
-pub fn Experiment.latest_counts(self) -> read Counts? { @history[try @last_standing()] }
+pub fn Experiment.latest_counts(self) -> read Counts? {
+  claim result == @history.last_where(counts => counts.stands)
+
+  @history[try @last_standing()]
+}
 
 fn latest(original: Plan, amendments: [Amendment]) -> read Plan {
   if amendments.last() is some(amendment) { amendment.plan } else { original }
@@ -268,7 +273,19 @@ fn Experiment.start_needed_without(self, index: Size, is_of_kind: fn(Counts) -> 
 pub fn Experiment.take_back(edit self, index: Size) {
   require @last_standing() == index
 
-  claim if fails { self == old self }
+  // The counts that stand again never cover a day that the totals have to leave out.
+  claim if rules.credits_no_missed_day(old self) { rules.credits_no_missed_day(self) }
+  claim if rules.keeps_shares_apart(old self) { rules.keeps_shares_apart(self) }
+
+  // It's refused only if earlier counts, with other pages or shares, run later than these do.
+  claim if fails {
+    self == old self and @history[..index].any(earlier => {
+      earlier.stands
+        and earlier.planned_shares() != @plan().shares()
+        and @history[index].through < @first_day() <= earlier.through
+    })
+  }
+
   claim @history.size == (old @history).size and every position, was in old @history {
     @history[position]
       == if succeeds and position == index { Counts { ..was, stands: false } } else { was }

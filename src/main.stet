@@ -36,6 +36,9 @@ claim before storage.save(_, seen, changed) {
       and was.plan().shares() == changed.plan().shares())
 }
 
+// Counts are taken back only by answering the question.
+claim never uses Experiment.take_back except [App.take_back]
+
 claim never uses files except [files.read, storage.save, storage.write_summary]
 
 // Counts are dated by the clock, so nothing that's typed can make the last day be over.

@@ -123,6 +123,14 @@ pub spec fn is_winner(counts: Counts, page: Int) -> Bool {
   }
 }
 
+// The counts at this position are taken back, and all the others are as they were.
+pub spec fn takes_back_only(was: Experiment, now: Experiment, index: Int) -> Bool {
+  now.history.size == was.history.size and every position, counts in was.history {
+    now.history[position]
+      == if position == index { Counts { ..counts, stands: false } } else { counts }
+  }
+}
+
 // These counts are as they were, unless they were the last that stood and are now taken back.
 spec fn keeps_counts(was: Experiment, now: Experiment, index: Int) -> Bool {
   was.history.get(index) is some(before)
@@ -136,4 +144,13 @@ pub spec fn is_kept(was: Experiment, now: Experiment) -> Bool {
   (every index in 0..was.history.size { keeps_counts(was, now, index) })
     and was.amendments.is_prefix_of(now.amendments)
     and (was.history.is_empty() or (now.original == was.original and now.saved == was.saved))
+}
+
+// What main claims of every save. Each action that saves claims it too, which main's proof needs.
+pub spec fn is_fair_save(seen: Experiment?, changed: Experiment) -> Bool {
+  was = seen else return credits_no_missed_day(changed) and keeps_shares_apart(changed)
+  is_kept(was, changed)
+    and (credits_no_missed_day(changed) or not credits_no_missed_day(was))
+    and (keeps_shares_apart(changed)
+      or (not keeps_shares_apart(was) and was.plan().shares() == changed.plan().shares()))
 }

@@ -1,6 +1,6 @@
 // The summary for the client, and the parts of it that the results page shows by themselves.
 import ./blocks { Block }
-import ./counts { split_threshold }
+import ./counts { Counts, split_threshold }
 import ./experiment { Experiment }
 import ./plan_report { each_alternative, percent }
 import ./results_report
@@ -78,6 +78,16 @@ pub fn results(experiment: Experiment) -> List<Block> {
   section
 }
 
+fn figures(counts: Counts) -> Block {
+  var rows: List<List<Text>> = [["Page", "Visitors", "Installs"]]
+  for page, tally in counts.tallies {
+    name = results_report.page_name(page)
+    rows.push([name, tally.visitors.with_commas(), tally.installs.with_commas()])
+  }
+
+  :grid(rows)
+}
+
 fn taken_back_words(sets: Int) -> Text {
   if sets == 1 {
     "1 set was taken back, and isn't listed."
@@ -88,6 +98,16 @@ fn taken_back_words(sets: Int) -> Text {
 
 // How many sets of counts were taken back, and then every set that stands, the latest first.
 pub fn history(experiment: Experiment) -> List<Block> {
+  // Its tables are just those of the counts that stand.
+  claim every block in result {
+    block is :paragraph(_, _)
+      or any counts in experiment.history { counts.stands and block == figures(counts) }
+  }
+
+  claim every counts in experiment.history {
+    if counts.stands { result.has(figures(counts)) }
+  }
+
   var section = List<Block>()
   taken_back = experiment.history.count(counts => not counts.stands)
   if taken_back > 0 {
@@ -111,13 +131,7 @@ pub fn history(experiment: Experiment) -> List<Block> {
       }
     )
 
-    var rows: List<List<Text>> = [["Page", "Visitors", "Installs"]]
-    for page, tally in counts.tallies {
-      name = results_report.page_name(page)
-      rows.push([name, tally.visitors.with_commas(), tally.installs.with_commas()])
-    }
-
-    section.push(:grid(rows))
+    section.push(figures(counts))
   }
 
   section
