@@ -10,11 +10,13 @@ The argument is the folder for one experiment, which is made when you save the p
 | Where | Keys |
 |-|-|
 | A form | Enter, Tab or ↓ for the next field, ↑ for the one before, Ctrl-U to clear it, Ctrl-S to save, Esc to leave |
-| The results page | `c` to enter counts, `p` to edit or amend the plan, `w` to write the summary, ← → for the tabs, ↑ ↓ to scroll, `q` to quit |
+| The results page | `c` to enter counts, `u` to take back the last ones, `p` to edit or amend the plan, `w` to write the summary, ← → for the tabs, ↑ ↓ to scroll, `q` to quit |
 
 For example, 1,000 daily visitors, an install rate of 30, an improvement of 10 and 2 alternatives need 4,558 visitors on each page, which takes 2 weeks. To see a winner, set the first day to a month ago and save. Then press `c`, and give each page 5,000 visitors, with 1,500, 1,520 and 1,700 installs.
 
 To keep more visitors on the current page, fill in "Traffic to alternatives %", which the alternatives divide equally. Blank means equal shares for all pages. At 50, that plan needs 6,837 visitors on the current page and 3,419 on each alternative. If the shares are unequal or the split fails, the Results tab ends with each page's planned and actual share. Changing the shares after you've entered counts needs a first day after those counts, since totals that mix both periods can favor the wrong page.
+
+If you mistype a total, press `u` and then `y` to take those counts back, or `n` or Esc to keep them. The results then go by the counts before them, and the summary says only how many sets were taken back. Their figures stay in `experiment.json`, so don't send that to a client. Taking counts back doesn't free the plan: a change is still an amendment, and an added alternative or new shares still have to start after them. If it was the day that you mistyped, enter the counts again with the right one first.
 
 ## The method
 - **Sample for each page, with equal shares:** n = (z₁ + z₂)² × 2p(1 − p) / gap², where p is halfway between the current and the improved rate. z₁ is for a two-sided 5% shared among the alternatives (Bonferroni), and z₂ is for 80% power.
@@ -25,28 +27,29 @@ To keep more visitors on the current page, fill in "Traffic to alternatives %", 
 ## Folders from earlier versions
 They have blank shares, and keep their sample, weeks and verdict. So if an earlier version let you add an alternative late, that page still gets credit for the days that it missed, even in new counts, and can be the winner. To hold it to the whole duration, amend the first day to one after your last counts without it. A folder whose first day was amended in the first version can also keep a winner on too few days.
 
-Don't open a folder that has unequal shares in an earlier version. That takes them for equal, and drops them if it saves.
+Don't open a folder that has unequal shares in an earlier version. That takes them for equal, and drops them if it saves. Nor should you open one there once you've taken counts back. It judges and lists them again, and they stand for good if it saves.
 
 ## What's proved, and where each proof stops
-- **When there's a verdict.** It's given just when the latest counts pass three checks: every page has the larger of its original and its amended sample; the totals run from the later start, and cover the longer duration, which was over when they were entered; and the split passes its check. Counts, plans and amendments are dated by the clock. The split's chi-square test and finding your local date are only tested, and so is that the form for an amendment shows these samples and this duration.
+- **When there's a verdict.** It's given just when the last counts that you haven't taken back pass three checks: every page has the larger of its original and its amended sample; the totals run from the later start, and cover the longer duration, which was over when they were entered; and the split passes its check. Counts, plans and amendments are dated by the clock. The split's chi-square test and finding your local date are only tested, and so is that the form for an amendment shows these samples and this duration.
 - **Which days are counted.** Totals are taken to run from the first day as it stood when they were entered, and no later amendment changes that. This leaves out a file that was edited by hand, and the first version's amendments, which are taken to come before all the counts. That the form asks for totals from that day is only tested.
-- **An added alternative.** No save credits it with a day that the last counts without it cover, unless the folder already did so for some alternative.
+- **An added alternative.** No save credits it with a day that the last counts without it cover, unless the folder already did so for some alternative. Here and in the next two points, the last counts are both the last that were entered, even if they were taken back, and the last that stand.
 - **Changed shares.** No save lets a verdict rest on totals that include a day that the last counts under other shares cover, unless the folder already did so and its shares stay the same. Each set of counts keeps the shares that were planned when it was entered, and its split is tested on nothing else, so no amendment changes whether it passes.
 - **A refused amendment.** A plan that the form accepts is refused as an amendment just when it drops a counted alternative, or when it adds one, changes the shares or moves the first day back so as to include a day that those two rules leave out. The day that it's refused with is the earliest that both allow. That the form shows that day and the reason is only tested.
 - **Who wins.** The winners are just the alternatives that have the highest rate of those shown to be better: their whole interval, allowing for all the alternatives, is above zero, and their exact rate is above the current page's. If any is shown better, there's a winner. The current page wins just when all are shown worse in the same way, and otherwise there's no clear winner. Working out the intervals is only tested, which is why the exact rates are also compared on every verdict.
 - **What the client reads.** In the report behind the Results tab and the summary, the first sentence gives the verdict and names a sole winner, each check is ticked just when it's met, and the differences are called provisional just when the verdict is withheld. Each page's row has its own counts and the interval that the verdict used, and each amendment has a numbered paragraph. The table of shares is there just when they're unequal or the split fails. The rest of the wording is only tested, including the list of joint winners, the figures beside the ticks, the rates, the shares in that table, the words of the cautions, the method and the plan's table. So is laying the report out on the screen and in the file.
+- **Counts that you take back.** The verdict, the three checks and the differences are those of the last counts that stand, and the tables under Counts are just those of the counts that stand. Taking back marks the set that the question was opened for, which is the last that stands, and changes no other. It's refused only if earlier counts with other pages or shares reach the first day and these don't. That the question shows that set's day and only `y` goes ahead, the sentence on how many were taken back, and that the other cautions, the marks for a correction, the "was" hints and the rest of the summary ignore them, are only tested.
 - **A late stop.** Every verdict on counts that run past the last day has a caution in that report, for just that many days. Its wording, and that no other result has it, are only tested.
 - **Sample and weeks.** Given (z₁ + z₂)², each sample is the formula's answer rounded up, and the weeks are the fewest in which every page's share of the expected traffic reaches its sample. For every plan with equal shares, both are what the first version gave, which src/first_version.stet records. If an amended plan's traffic needs more weeks than the duration, the report behind the Plan tab and the summary has a sentence for just that many. No plan that's entered is saved if it needs over 10¹⁵ visitors on a page. That the z scores are the right ones, that sentence's wording and all that the form shows are only tested.
-- **What you've saved.** No save, anywhere in the program, alters or removes counts or amendments, or changes the original plan once there are counts. Each accepted change after that is added as an amendment. A save replaces the file only if it holds what this window last saw, or what it's about to write. If a save or a summary fails, you get a notice. That the notice is drawn, that a saved file reads back the same, and that writing the summary leaves it alone, are only tested.
+- **What you've saved.** No save, anywhere in the program, alters or removes counts or amendments, apart from marking the last counts that stand as taken back. Nor does one change the original plan once counts have been entered. Each accepted change after that is added as an amendment. A save replaces the file only if it holds what this window last saw, or what it's about to write. If a save or a summary fails, you get a notice. That the notice is drawn, that a saved file reads back the same, and that writing the summary leaves it alone, are only tested.
 - **An old summary.** A save changes the experiment only after it has moved `summary.txt` or found none. It removes no file, and replaces none but `experiment.json`. The new name, the notice, putting the summary back after a failure, and that another window can't write an old one meanwhile, are only tested. That last needs a disk that has file locks.
 
 The proofs assume that Stet's standard library does what it says, and they don't rule out a crash.
 
 ## What else is only tested
-- That an old folder keeps its verdict, and that equal shares give the verdicts that they did. The rules above are proved, but not the statistics that feed them. So six files that this and earlier versions saved are opened again, and for each of 1 to 99 alternatives, a test fixes the exact install and visitor at which one experiment's verdict changes.
+- That an old folder keeps its verdict, and that equal shares give the verdicts that they did. The rules above are proved, but not the statistics that feed them. So seven files that this and earlier versions saved are opened again, and for each of 1 to 99 alternatives, a test fixes the exact install and visitor at which one experiment's verdict changes.
 - The floating-point statistics: the z scores, the split check and the intervals are compared with published values, and the power and false alarms of five plans with equal shares are added up outcome by outcome, as are the figures above for unequal ones. The 80% and the 95% are approximate even with equal shares: the power can be 79.7%, and with under 100 visitors a page, false alarms can pass 6%.
 - Reading the numbers and dates that you type, and that a valid form is accepted.
-- A full disk, a power cut, a damaged file, and two windows that change the plan, save or write a summary at once.
+- A full disk, a power cut, a damaged file, and two windows that change the plan, save, take counts back or write a summary at once.
 
 ## What's checked as it runs
 The file is checked for impossible values when it's read, but it isn't tamper-proof, and dates come from your computer's clock.
