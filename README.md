@@ -32,15 +32,16 @@ Don't open a folder that has unequal shares in an earlier version. That takes th
 ## What's proved, and where each proof stops
 - **When there's a verdict.** It's given just when the last counts that you haven't taken back pass three checks: every page has the larger of its original and its amended sample; the totals run from the later start, and cover the longer duration, which was over when they were entered; and the split passes its check. Counts, plans and amendments are dated by the clock. The split's chi-square test and finding your local date are only tested, and so is that the form for an amendment shows these samples and this duration.
 - **Which days are counted.** Totals are taken to run from the first day as it stood when they were entered, and no later amendment changes that. This leaves out a file that was edited by hand, and the first version's amendments, which are taken to come before all the counts. That the form asks for totals from that day is only tested.
-- **An added alternative.** No save credits it with a day that the last counts without it cover, unless the folder already did so for some alternative. Here and in the next two points, the last counts are both the last that were entered, even if they were taken back, and the last that stand.
+- **An added alternative.** No save credits it with a day that the last counts without it cover, unless the folder already did so for some alternative. Here and in the next two points, that holds both for the last counts that you entered, even if you took them back, and for the last that you haven't taken back. It doesn't hold for the counts before those, so entering counts with an earlier day can free days that were already counted.
 - **Changed shares.** No save lets a verdict rest on totals that include a day that the last counts under other shares cover, unless the folder already did so and its shares stay the same. Each set of counts keeps the shares that were planned when it was entered, and its split is tested on nothing else, so no amendment changes whether it passes.
 - **A refused amendment.** A plan that the form accepts is refused as an amendment just when it drops a counted alternative, or when it adds one, changes the shares or moves the first day back so as to include a day that those two rules leave out. The day that it's refused with is the earliest that both allow. That the form shows that day and the reason is only tested.
 - **Who wins.** The winners are just the alternatives that have the highest rate of those shown to be better: their whole interval, allowing for all the alternatives, is above zero, and their exact rate is above the current page's. If any is shown better, there's a winner. The current page wins just when all are shown worse in the same way, and otherwise there's no clear winner. Working out the intervals is only tested, which is why the exact rates are also compared on every verdict.
 - **What the client reads.** In the report behind the Results tab and the summary, the first sentence gives the verdict and names a sole winner, each check is ticked just when it's met, and the differences are called provisional just when the verdict is withheld. Each page's row has its own counts and the interval that the verdict used, and each amendment has a numbered paragraph. The table of shares is there just when they're unequal or the split fails. The rest of the wording is only tested, including the list of joint winners, the figures beside the ticks, the rates, the shares in that table, the words of the cautions, the method and the plan's table. So is laying the report out on the screen and in the file.
-- **Counts that you take back.** The verdict, the three checks and the differences are those of the last counts that stand, and the tables under Counts are just those of the counts that stand. Taking back marks the set that the question was opened for, which is the last that stands, and changes no other. It's refused only if earlier counts with other pages or shares reach the first day and these don't. That the question shows that set's day and only `y` goes ahead, the sentence on how many were taken back, and that the other cautions, the marks for a correction, the "was" hints and the rest of the summary ignore them, are only tested.
-- **A late stop.** Every verdict on counts that run past the last day has a caution in that report, for just that many days. Its wording, and that no other result has it, are only tested.
+- **Counts that you take back.** The verdict, the three checks and the differences come from the last counts that you haven't taken back. The report behind the Counts tab has a table for each set that you haven't taken back, and for no other. **That the summary never shows figures that you took back is only tested.** So are the figures and dates in that report, the sentence on how many sets were taken back, and that the marks for a correction, the "was" hints and every caution but a late stop's ignore those sets.
+- **Which counts are taken back.** Taking back marks only the last set that isn't taken back already, which is checked on every call. Apart from a save that fails or finds another window's changes, it's refused only if these counts end before the first day, and earlier ones with other pages or shares don't. That it's the set that the question asked about, and that only `y` goes ahead, are only tested.
+- **A late stop.** Every verdict on counts that run past the last day has a caution for just that many days, in the report behind the Results tab and the summary. The last day is the Duration check's, so an amendment can put it off. The caution's wording, and that no other result has it, are only tested.
 - **Sample and weeks.** Given (z₁ + z₂)², each sample is the formula's answer rounded up, and the weeks are the fewest in which every page's share of the expected traffic reaches its sample. For every plan with equal shares, both are what the first version gave, which src/first_version.stet records. If an amended plan's traffic needs more weeks than the duration, the report behind the Plan tab and the summary has a sentence for just that many. No plan that's entered is saved if it needs over 10¹⁵ visitors on a page. That the z scores are the right ones, that sentence's wording and all that the form shows are only tested.
-- **What you've saved.** No save, anywhere in the program, alters or removes counts or amendments, apart from marking the last counts that stand as taken back. Nor does one change the original plan once counts have been entered. Each accepted change after that is added as an amendment. A save replaces the file only if it holds what this window last saw, or what it's about to write. If a save or a summary fails, you get a notice. That the notice is drawn, that a saved file reads back the same, and that writing the summary leaves it alone, are only tested.
+- **What you've saved.** Every save keeps all the counts and amendments that this window last saw, apart from marking a set that you take back. It keeps the original plan too, once counts have been entered, and each accepted change after that is added as an amendment. If a save or a summary fails, you get a notice. **That a save never overwrites another window's changes is only partly proved:** the step that writes the file refuses one that holds anything unexpected, but that it expects what this window last saw is only tested. So is that the notice is drawn, that a saved file reads back the same, and that writing the summary leaves it alone.
 - **An old summary.** A save changes the experiment only after it has moved `summary.txt` or found none. It removes no file, and replaces none but `experiment.json`. The new name, the notice, putting the summary back after a failure, and that another window can't write an old one meanwhile, are only tested. That last needs a disk that has file locks.
 
 The proofs assume that Stet's standard library does what it says, and they don't rule out a crash.
