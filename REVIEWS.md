@@ -30,3 +30,39 @@ All of it was on the built program, in a terminal.
 - 730 sets of counts for 100 pages, where each key that was timed took under half a second.
 - A file that's cut short, empty, replaced or removed while open, a folder reached through a link or inside another, and a summary.txt that's a link.
 - Earlier versions, built with today's toolchain (e7b408b and 4e1669b). Both refuse to open a folder with counts that this version saved, which is safer than README.md's warning that they'd judge counts that were taken back. Programs built at the time weren't available to try.
+
+## 2027-01-08, at 1afcd8a
+Two small bugs, from looking where the review above didn't. The code is the same, so its bug is still open. The plans and the order of the counts are as above.
+
+### Bug: a window that opened on a new folder undoes the fields that another window saved
+**Input**
+1. Open two windows on a folder that has no plan yet.
+2. In the first, type 1000, 30, 10 and 2. Leave the name, the traffic and the first day alone.
+3. In the second, save the same numbers with the name "Spring" and the first day 2026-12-01. Enter counts through 2026-12-14: 5,000 visitors each, and 1,500, 1,520 and 1,700 installs. Alternative 2 wins.
+4. In the first, press Ctrl-S, which is refused, and then press it again.
+
+**The right answer.** After the refusal, the form has "Spring" and 2026-12-01, and the second save changes nothing. NOTES.md says "The plan's fields that weren't edited take that window's values."
+
+**What it did.** The notice says "Its changes are now loaded, so check them", but the form still has no name and today's date, and shows nothing of the saved plan. The second save withdraws the winner, and adds an amendment that the client will always see: `Name: "Spring" → "". First day: 2026-12-01 → 2027-01-08.` If the second window saves a traffic of 50 and no counts, its name, traffic and first day are all replaced, with no record.
+
+### Bug: Ctrl-U doesn't clear a field once the cursor has moved
+**Input.** Press `p`, go to the daily visitors, which are 1000, and press ← twice. Press Ctrl-U, and type 500.
+
+**The right answer.** 500, since README.md says of a field "Ctrl-U to clear it".
+
+**What it did.** It cleared only as far as the cursor, so the field reads 50000. That's in plain view, and it may be README.md that should change.
+
+### For the owner to decide
+Each of these can be read as following NOTES.md, and could still mislead a client. The first matters more than either bug.
+1. **A split that fails and is then evened out gives a false winner, with no caution about it.** Through 2026-12-07, enter 3,500, 2,500 and 1,500 visitors, and 700, 500 and 300 installs. The split fails. Through 2026-12-14, enter 5,000 visitors each, and 1,300, 1,500 and 1,700 installs. Every page had exactly 20% in the first week and 40% in the second. Yet Alternative 2 wins by +8.00 points, from +5.95 to +10.04, with "no sign of uneven traffic", and the summary never says that the split had failed. Rule 11 prevents this harm only when the shares are amended.
+2. **Going back to a better day isn't cautioned as a second look.** Through 2026-12-21, 7,500 visitors each with 2,300, 2,280 and 2,380 installs complete the plan with no clear winner. Then enter 5,000 each with 1,500, 1,520 and 1,700, through 2026-12-14. Alternative 2 wins on "14 of 14 full days", and the client is told that counts were corrected, but nothing of a false winner. It needs no amendment, so try it when the earlier review's bug is fixed.
+3. **A slip that was corrected still counts as completing the plan.** Through 2026-12-14, enter 4,600 visitors each, and then correct Alternative 2's to 4,500, which is short of the sample. Reach it through 2026-12-15. The results say "The counts through 2026-12-14 had already completed the original plan", though the corrected ones hadn't.
+4. **Installs can rise by more than visitors, unremarked.** Through 2026-12-13, enter 4,700 visitors each, and 1,410, 1,420 and 1,400 installs. Through the next day, enter 5,000 each, and 1,500, 1,520 and 1,850, a slip for 1,580. Alternative 2 wins on 450 new installs from 300 new visitors.
+
+### What was tried, with no other bug
+All of it was on the built program, in a terminal.
+- 100 random histories of 25 steps, which mixed counts, amendments, taking back and reopening. After each step, a separate model checked whether an amendment was refused, the verdict, the cautions for amendments, corrections and a late stop, and that every superseded summary was intact.
+- Midnight passing while the form for counts is open, a folder that's locked for over 5 seconds, 60 kills at about the moment of a save, four signals while the question is open, and closing the terminal.
+- 72 amendments from one extreme of the visitors, rate, improvement, alternatives and traffic to another.
+- Folder names that are nested, long, accented or odd. A private experiment.json stays private after a save, and one that's a link out of the folder is refused.
+- Numbers and dates in other notations, line breaks and escape codes pasted into a name or a reason, "buy" pasted on the results page, and a page that another window drops while its counts are being typed.
