@@ -1,8 +1,7 @@
 # Notes
 
 ## Open questions about the spec
-- Should counts that were taken back still bind the plan? The ticket says only that the *results* read as though they hadn't been entered. So rules 4, 9, 11 and 12 still count them as entered, or taking counts back and entering them again would get round each one. The price is that counts with a mistyped last day hold back an added alternative or new shares until counts are entered again with the right day.
-- Should counts be taken back if that would break rule 9 or 11? It would if they corrected the last day to an earlier one, and an amendment has since relied on that. For now it's refused until the first day is put off.
+None.
 
 ## Rules that must always hold
 1. No winner is declared before every page has its planned sample and the planned weeks are over.
@@ -36,9 +35,9 @@
 - Counts stand until they're taken back, and the last that stand are the ones that are judged. They're marked as a correction if their date isn't later than that of the ones that stand before them, or a total has gone down. Totals from a new first day are marked as that instead.
 - `u` asks whether to take back the last counts that stand, and gives their last day. `y` saves that at once, `n` or Esc cancels, and the page's other keys do nothing meanwhile. If the save is refused or fails, the question closes. If no counts stand, a notice says so.
 - The verdict, the checks, the cautions, the lists of counts and the form's "was" hints go by the counts that stand. The Counts tab and the summary's Counts begin with a plain sentence that says how many sets were taken back, if any were.
-- Counts that were taken back stay in `experiment.json`, and can't be brought back. Even if none stand, a change to the plan is an amendment, and an alternative that they counted can't be dropped.
+- Counts that were taken back stay in `experiment.json`, and can't be brought back. They still bind the plan, under rules 4, 9, 11 and 12: even if none stand, a change to the plan is an amendment, and an alternative that they counted can't be dropped.
 - Wherever a rule speaks of the last counts without an alternative, or under other shares, it holds both for the last that were entered, even if they were taken back, and for the last that stand.
-- Counts can't be taken back if that would make the last that stand without an alternative, or under other shares, reach the first day. A notice gives the day to amend it to first. It's allowed if they reach the first day themselves, as they can where an earlier version added an alternative too late.
+- Counts can't be taken back if that would make the last that stand without an alternative, or under other shares, reach the first day, which would break rule 9 or 11. A notice gives the day to amend it to first. It's allowed if they reach the first day themselves, as they can where an earlier version added an alternative too late.
 - A verdict is still given, with a caution, if the plan was amended or was saved after its first day, if counts were corrected, or if earlier counts had already completed the original plan.
 - Every verdict on counts that run past the Duration check's last day has a caution, on the Results tab and in the summary. It says how many days past they run, counting the day that they run through even if it isn't over, and that unless those days were needed to reach the sample, choosing when to stop raises the chance of a false winner. A withheld verdict doesn't get it.
 - Differences are shown while the verdict is withheld, and are marked provisional.
