@@ -818,6 +818,39 @@ test "a refusal to take counts back says which first day would allow it" {
   expect user.press(amend(3, "2026-12-15") + "uy").contains("2026-12-07 are taken back.")
 }
 
+// Every page has a rate of 20% in the first week, and 40% in the second.
+const uneven_week: Text = enter_counts("2026-12-07", [(3500, 700), (2500, 500), (1500, 300)])
+const evened_out: Text = enter_counts("2026-12-14", [(5000, 1300), (5000, 1500), (5000, 1700)])
+
+const narrow_win: Text = enter_counts("2026-12-21", [(5000, 1500), (5000, 1520), (5000, 1650)])
+
+test "a failed split is remembered once the totals even out" {
+  var user = User.having_entered(uneven_week)
+  for text in user.results_after(evened_out) {
+    expect text.contains("Winner: Alternative 2.") and text.contains("+8.00 +5.95 to +10.04")
+    expect text.contains(
+      "The counts through 2026-12-07 failed the traffic split. Totals that include those days can "
+        + "favor the wrong page."
+    )
+    expect text.contains("✓ Traffic split") and not text.contains("no sign of uneven traffic")
+  }
+}
+
+test "a failed split is forgotten only if it's taken back, replaced or left out altogether" {
+  var user = User.having_entered(uneven_week)
+  (keys, is_cautioned) = each(
+    ("uy" + evened_out, false),
+    (enter_counts("2026-12-07", [(2500, 500); 3]) + evened_out, false),
+    (amend(2, "2026-12-08") + narrow_win, false),
+    (amend(2, "2026-12-07") + narrow_win, true),
+  )
+  for text in user.results_after(keys) {
+    expect text.contains("Winner: Alternative 2.")
+    expect text.contains("through 2026-12-07 failed the traffic split") == is_cautioned
+    expect text.contains("no sign of uneven traffic") == not is_cautioned
+  }
+}
+
 test "an edit becomes an amendment if another window enters counts first" {
   var counter = User.returning(day(8)), editor = User.new(day(8))
   _ = editor.press("p\r{clear}900")
