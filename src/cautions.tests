@@ -1,0 +1,103 @@
+// Checks what the client is told of earlier counts against a plain list of what was entered.
+import ./blocks
+import ./experiment { Experiment }
+import ./plan { Plan }
+import ./samples { counts_through, day, take_back_last, usual_plan }
+import ./summary
+
+// The usual plan needs 4,558 visitors on each page.
+table Figures | visitors: [Int; 3] | installs: [Int; 3] | is_even: Bool {
+  short       | [4500, 4500, 4500] | [1350, 1350, 1350] | true
+  level       | [4700, 4700, 4700] | [1410, 1420, 1400] | true
+  winning     | [5000, 5000, 5000] | [1500, 1520, 1700] | true
+  lopsided    | [6000, 5000, 4000] | [1800, 1500, 1200] | false
+}
+
+// There are few days to choose from, so that sets often have the same ones, or share just one.
+table FirstDay | number: Int {
+  planned      | 1
+  seventh      | 7
+  eighth       | 8
+}
+
+table LastDay | number: Int {
+  one_week    | 7
+  two_weeks   | 14
+  twentieth   | 20
+  three_weeks | 21
+}
+
+type Step = count(LastDay, Figures) | take_back | start_on(FirstDay)
+
+// Every other step enters counts, so that they pile up faster than they're taken back.
+type Rounds = [(LastDay, Figures, Step); 7]
+
+fn steps_in(rounds: Rounds) -> List<Step> {
+  rounds.flat_map(((last_day, figures, next)) => [Step.count(last_day, figures), next])
+}
+
+data Entry { from: Int, through: Int, figures: Figures }
+
+// `standing` is what the user has entered and not taken back, in order.
+type History { experiment: Experiment, first_day: Int = 1, standing: List<Entry> = [] }
+
+// Counts come first, so that moving the first day is always an amendment.
+fn History.new() -> History {
+  var history = History { experiment: Experiment.new(usual_plan(), day(0)) }
+  history.apply(:count(:one_week, :short))
+  history
+}
+
+fn History.apply(edit self, step: Step) {
+  match step {
+    :count(last_day, figures) => {
+      through = max(last_day.number, @first_day)
+      pages = List.filled_by(3, page => (figures.visitors[page], figures.installs[page]))
+      @experiment.record(counts_through(through, pages))
+      @standing.push(Entry { from: @first_day, through, figures })
+    }
+    :take_back => if @standing.pop() is not none { take_back_last(edit @experiment) }
+    :start_on(first_day) => {
+      @experiment.change_plan(Plan { ..usual_plan(), start: day(first_day.number) }, "", day(30))
+      @first_day = first_day.number
+    }
+  }
+}
+
+// The sets before the last one that aren't replaced, in the order that they were entered.
+fn History.earlier(self) -> List<Entry> {
+  var kept = List<Entry>()
+  for entry in @standing {
+    kept.retain(before => (before.from, before.through) != (entry.from, entry.through))
+    kept.push(entry)
+  }
+
+  _ = kept.pop()
+  kept
+}
+
+fn History.words(self) -> Text {
+  blocks.to_text(summary.results(@experiment)).replace("\n", " ")
+}
+
+fn Entry.days(self) -> Set<Int> { Set.of(List.filled_by(@through - @from + 1, n => @from + n)) }
+
+test "results that pass the split name the latest failure in their days, and no other" (
+  rounds: Rounds,
+) {
+  var history = History.new()
+  for step in steps_in(rounds) {
+    history.apply(step)
+    last = history.standing.last() else continue
+    failed = history.earlier()
+      .filter(entry => not entry.figures.is_even and entry.days().has_any(last.days()))
+    words = history.words()
+    if last.figures.is_even and failed.map(entry => entry.through).max() is some(through) {
+      expect words.contains("The counts through {day(through)} failed the traffic split.")
+      expect words.contains("✓ Traffic split") and not words.contains("no sign of uneven")
+    } else {
+      expect not words.contains("failed the traffic split")
+      expect words.contains("no sign of uneven traffic") == last.figures.is_even
+    }
+  }
+}
