@@ -112,6 +112,31 @@ pub fn Experiment.counted_from(self, index: Int) -> Date {
   later_start(@original, in_force.plan)
 }
 
+// The first version didn't save how many counts came before an amendment. But the first set always
+// did, and so did any that was entered on an earlier day, or ends before the amended first day.
+fn Amendment.comes_before(self, index: Size, counts: Counts) -> Bool {
+  if @counts_before > 0 { return @counts_before <= index }
+  index > 0 and @made <= counts.entered and @plan.start <= counts.through
+}
+
+// It's `counted_from`, put right for the first version's folders. The cautions go by this, but the
+// verdict can't, since those folders have to keep theirs.
+pub fn Experiment.ran_from(self, index: Size) -> Date {
+  counts = @history[index]
+  in_force = @amendments.last_where(amendment => amendment.comes_before(index, counts))
+    else return @original.start
+  later_start(@original, in_force.plan)
+}
+
+// Whether these counts stand, and no later set that stands runs from and through the same days.
+pub fn Experiment.stands_unreplaced(self, index: Size) -> Bool {
+  @history[index].stands and not any later in index + 1..@history.size {
+    @history[later].stands
+      and @history[later].through == @history[index].through
+      and @ran_from(later) == @ran_from(index)
+  }
+}
+
 // Dropping a page that has counts would hide its traffic from the split check, and its comparison
 // from the allowance for several.
 pub data DropsAlternative {}

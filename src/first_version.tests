@@ -5,8 +5,9 @@ import io
 import json
 import system { FakeDisk }
 import time { Date }
-import ./experiment { Experiment, StartsTooSoon }
-import ./samples { counts_through, day, take_back_last, usual_plan }
+import ./counts { Counts }
+import ./experiment { Amendment, Experiment, StartsTooSoon }
+import ./samples { counts_through, day, second_wins, take_back_last, usual_plan }
 import ./storage
 import ./verdict { Verdict }
 
@@ -44,6 +45,32 @@ test "a folder whose first day had moved keeps its winner, until it's moved agai
 
   experiment.change_plan(experiment.original, "", day(1))
   expect verdict.decide(experiment) == :withheld([:moved_start])
+}
+
+data Folder { original: Plan, saved: Date, amendments: List<Amendment>, history: List<Counts> }
+
+Folder is json.Json
+
+// The usual plan, whose first day the first version moved to day 8, on the day `made`.
+fn moved_on(made: Int, history: [Counts]) -> Experiment {
+  moved = Amendment { made: day(made), reason: "", plan: Plan { ..usual_plan(), start: day(8) } }
+  folder = Folder { original: usual_plan(), saved: day(0), amendments: [moved], history }
+  json.decode_saved<Experiment>(json.encode(folder))
+}
+
+test "the first version's counts ran from the original first day if they must have come first" {
+  history = [(21, 30), (21, 29), (7, 30), (8, 30)].map(((through, entered)) => {
+    Counts { ..counts_through(through, second_wins), entered: day(entered) }
+  })
+
+  experiment = moved_on(30, history)
+  expect List.filled_by(4, index => experiment.ran_from(index)) == [day(1), day(1), day(1), day(8)]
+}
+
+test "totals from a first day that the first version moved don't replace those from before" {
+  lopsided = counts_through(21, [(6000, 1800), (5000, 1500), (4000, 1200)])
+  experiment = moved_on(22, [lopsided, counts_through(21, second_wins)])
+  expect verdict.split_failed_through(experiment) == day(21)
 }
 
 test "a folder whose alternative came late keeps its winner when renamed, but can't start sooner" {

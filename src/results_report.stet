@@ -89,8 +89,12 @@ fn sample_words(experiment: Experiment, counts: Counts) -> Text {
   }
 }
 
-fn split_words(counts: Counts) -> Text {
+fn split_words(experiment: Experiment, counts: Counts) -> Text {
   p_value = counts.split_p_value().to_fixed(3)
+  if verdict.split_failed_through(experiment) is not none {
+    return "in line with the planned shares (p = {p_value}), but earlier counts weren't"
+  }
+
   match (counts.passes_split(), counts.planned_shares().is_equal()) {
     (true, true) => "no sign of uneven traffic (p = {p_value})"
     (true, false) => "in line with the planned shares (p = {p_value})"
@@ -116,7 +120,10 @@ fn checks(experiment: Experiment, counts: Counts) -> Block {
       is_met: not obstacles.has(:short_duration) and not obstacles.has(:moved_start),
       words: "Duration: {days} full days ({plan_report.dates(target)}).",
     },
-    Check { is_met: counts.passes_split(), words: "Traffic split: {split_words(counts)}." },
+    Check {
+      is_met: counts.passes_split(),
+      words: "Traffic split: {split_words(experiment, counts)}.",
+    },
   ])
 }
 

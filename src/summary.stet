@@ -64,6 +64,13 @@ pub fn results(experiment: Experiment) -> List<Block> {
     cautions.push("Some counts were corrected. The earlier ones are still listed under Counts.")
   }
 
+  if verdict.split_failed_through(experiment) is some(date) {
+    cautions.push(
+      "The counts through {date} failed the traffic split. Totals that include those days can "
+        + "favor the wrong page."
+    )
+  }
+
   if verdict.overran_from(experiment) is some(date) {
     cautions.push(
       "The counts through {date} had already completed the original plan. Looking "

@@ -93,6 +93,29 @@ pub fn obstacles(experiment: Experiment) -> List<Obstacle> {
   found
 }
 
+fn share_a_day(experiment: Experiment, one: Size, other: Size) -> Bool {
+  max(experiment.ran_from(one), experiment.ran_from(other))
+    <= min(experiment.history[one].through, experiment.history[other].through)
+}
+
+// If the last counts pass the split but share a day with sets that failed it, returns the latest
+// day that those run through.
+pub fn split_failed_through(experiment: Experiment) -> Date? {
+  last = try experiment.last_standing()
+  if not experiment.history[last].passes_split() { return none }
+  var latest: Date? = none
+  for index in 0..last {
+    counts = experiment.history[index]
+    if not counts.passes_split()
+        and share_a_day(experiment, index, last)
+        and experiment.stands_unreplaced(index) {
+      latest = max(latest else counts.through, counts.through)
+    }
+  }
+
+  latest
+}
+
 // If counts completed the original plan and the experiment went on anyway, returns their last day.
 pub fn overran_from(experiment: Experiment) -> Date? {
   latest = try experiment.latest_counts()
