@@ -73,6 +73,13 @@ test "totals from a first day that the first version moved don't replace those f
   expect verdict.split_failed_through(experiment) == day(21)
 }
 
+test "a week from a first day that the first version moved isn't a complete plan" {
+  // Counts that were entered on the day of the amendment may have come before it, and run for two.
+  (made, completed) = each((14, none), (15, some(day(14))), (16, some(day(14))))
+  history = [7, 14, 21].map(through => counts_through(through, second_wins))
+  expect verdict.overran_from(moved_on(made, history)) == completed
+}
+
 test "a folder whose alternative came late keeps its winner when renamed, but can't start sooner" {
   expect reopen(added_late) == (4558, 2, :winners([2]))
   var experiment = storage.load("acme") else panic("the file wasn't found")

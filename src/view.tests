@@ -851,6 +851,33 @@ test "a failed split is forgotten only if it's taken back, replaced or left out 
   }
 }
 
+test "choosing better days after a complete result is cautioned as a second look" {
+  var user = User.after_december(2)
+  level = enter_counts("2026-12-21", [(7500, 2300), (7500, 2280), (7500, 2380)])
+  expect user.press(level).contains("No clear winner.")
+  for text in user.results_after(each(amend(2, "2026-12-08") + narrow_win, counts_c)) {
+    expect text.contains("Winner: Alternative 2.")
+    expect text.contains("The counts through 2026-12-21 had already completed the original plan.")
+  }
+}
+
+test "a slip that was corrected didn't complete the plan" {
+  var user = User.after_december(2)
+  _ = user.press(enter_counts("2026-12-14", [(4600, 1380), (4600, 1400), (4600, 1560)]))
+  is_corrected = each(true, false)
+  if is_corrected {
+    _ = user.press(enter_counts("2026-12-14", [(4600, 1380), (4600, 1400), (4500, 1560)]))
+  }
+
+  next_day = enter_counts("2026-12-15", [(4900, 1470), (4900, 1490), (4900, 1660)])
+  for text in user.results_after(next_day) {
+    expect text.contains("Winner: Alternative 2.") and text.contains("run 1 day past the last day")
+    expect text.contains("Some counts were corrected.") == is_corrected
+    expect text.contains("already completed") == not is_corrected
+    expect is_corrected or text.contains("The counts through 2026-12-14 had already completed")
+  }
+}
+
 test "an edit becomes an amendment if another window enters counts first" {
   var counter = User.returning(day(8)), editor = User.new(day(8))
   _ = editor.press("p\r{clear}900")
