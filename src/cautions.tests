@@ -101,3 +101,22 @@ test "results that pass the split name the latest failure in their days, and no 
     }
   }
 }
+
+fn Entry.is_complete(self) -> Bool {
+  @figures.is_even and @figures.visitors.all(count => count >= 4558) and @days().size >= 14
+}
+
+test "the results name the first earlier set that completed the plan, and no other" (
+  rounds: Rounds,
+) {
+  var history = History.new()
+  for step in steps_in(rounds) {
+    history.apply(step)
+    words = history.words()
+    if history.earlier().first_where(entry => entry.is_complete()) is some(entry) {
+      expect words.contains("The counts through {day(entry.through)} had already completed")
+    } else {
+      expect not words.contains("already completed")
+    }
+  }
+}
