@@ -19,7 +19,7 @@ None.
 13. With equal shares, every sample, duration and verdict is what it was before shares could be unequal.
 14. No verdict rests on the figures of counts that I've taken back, and the summary never shows those figures.
 15. Only the counts that I was asked about are ever taken back.
-16. No verdict hides earlier counts that failed the split in its days, unless I replaced them or took them back.
+16. No verdict hides earlier counts that failed the split in its days, or completed the original plan, unless I replaced them or took them back.
 
 ## Other rules
 - No amendment makes a winner easier to declare. Results must meet both the original plan and the plan as now amended: the larger of their samples for the current page, the larger of their samples for an alternative, and the longer duration counted from the later start. An alternative that has counts can't be dropped. Only the latest amendment binds, so a stricter one can be taken back.
@@ -39,10 +39,11 @@ None.
 - Counts that were taken back stay in `experiment.json`, and can't be brought back. They still bind the plan, under rules 4, 9, 11 and 12: even if none stand, a change to the plan is an amendment, and an alternative that they counted can't be dropped.
 - Wherever a rule speaks of the last counts without an alternative, or under other shares, it holds both for the last that were entered, even if they were taken back, and for the last that stand.
 - Counts can't be taken back if that would make the last that stand without an alternative, or under other shares, reach the first day, which would break rule 9 or 11. A notice gives the day to amend it to first. It's allowed if they reach the first day themselves, as they can where an earlier version added an alternative too late.
-- A verdict is still given, with a caution, if the plan was amended or was saved after its first day, if counts were corrected, or if earlier counts had already completed the original plan.
+- A verdict is still given, with a caution, if the plan was amended or was saved after its first day, or if counts were corrected.
 - A set of counts is *replaced* if a set that was entered later, and stands, runs from and through the same days.
 - If the last counts pass the split, but share a day with a set that failed it and isn't replaced, a caution gives the latest day that such a set runs through, even if the verdict is withheld. The check stays ticked, and says that earlier counts weren't in line with the planned shares.
-- The first version didn't save which counts came before an amendment. For the cautions, the first set did, and so did any that was entered on an earlier day or ends before the amended first day.
+- The caution for a second look is given just when an earlier set that isn't replaced completed the original plan, whichever days the last counts cover, and even if the verdict is withheld. It names the first such set that was entered. A set completes that plan if it passes the split, and has its samples and its weeks from the set's own first day.
+- The first version didn't save which counts came before an amendment. For the cautions, the first set did, and so did any that was entered on an earlier day or ends before the amended first day. Any other that was entered on the day of the amendment is taken to come after it, except in asking whether it completed the plan.
 - Every verdict on counts that run past the Duration check's last day has a caution, on the Results tab and in the summary. It says how many days past they run, counting the day that they run through even if it isn't over, and that unless those days were needed to reach the sample, choosing when to stop raises the chance of a false winner. A withheld verdict doesn't get it.
 - Differences are shown while the verdict is withheld, and are marked provisional.
 - Alternatives that tie for the highest rate are joint winners.

@@ -128,6 +128,15 @@ pub fn Experiment.ran_from(self, index: Size) -> Date {
   later_start(@original, in_force.plan)
 }
 
+// It's `ran_from`, unless the first version moved the first day on the day that these counts were
+// entered, when they may have come first.
+pub fn Experiment.earliest_from(self, index: Size) -> Date {
+  from = @ran_from(index)
+  moved = @amendments.first_where(amendment => amendment.plan.start == from) else return from
+  may_come_first = moved.counts_before == 0 and moved.made == @history[index].entered
+  if may_come_first { @original.start } else { from }
+}
+
 // Whether these counts stand, and no later set that stands runs from and through the same days.
 pub fn Experiment.stands_unreplaced(self, index: Size) -> Bool {
   @history[index].stands and not any later in index + 1..@history.size {

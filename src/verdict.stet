@@ -116,20 +116,23 @@ pub fn split_failed_through(experiment: Experiment) -> Date? {
   latest
 }
 
-// If counts completed the original plan and the experiment went on anyway, returns their last day.
-pub fn overran_from(experiment: Experiment) -> Date? {
-  latest = try experiment.latest_counts()
+fn completes_original_plan(experiment: Experiment, index: Size) -> Bool {
   plan = experiment.original
-  for index, counts in experiment.history {
-    if not counts.stands { continue }
+  needed = Target {
+    samples: plan.samples(),
+    weeks: plan.weeks(),
+    start: experiment.earliest_from(index),
+  }
 
-    // The first counts always ran from the original start, though the first version's folders
-    // don't say so.
-    from = experiment.counted_from(index)
-    start = if from == experiment.counted_from(0) { plan.start } else { from }
-    needed = Target { samples: plan.samples(), weeks: plan.weeks(), start }
-    if counts.through < latest.through and failed_checks(counts, needed).is_empty() {
-      return counts.through
+  failed_checks(experiment.history[index], needed).is_empty()
+}
+
+// If earlier counts that aren't replaced completed the original plan, returns the last day of the
+// first that did.
+pub fn overran_from(experiment: Experiment) -> Date? {
+  for index in 0..try experiment.last_standing() {
+    if completes_original_plan(experiment, index) and experiment.stands_unreplaced(index) {
+      return experiment.history[index].through
     }
   }
 
