@@ -897,6 +897,34 @@ test "a window that opened on an empty folder can't replace an experiment that h
   expect saved.original == usual_plan() and saved.history == counter.app.saved().history
 }
 
+const spring_keys = "Spring\r1000\r30\r10\r2\r\r{clear}2026-12-01"
+
+test "a window that opened on a new folder takes in the plan that another saves" {
+  today = Date { year: 2027, month: 1, day: 8 }
+  var first = User.new(today), second = User.new(today)
+  daily_visitors = each(1000, 2000)
+  _ = first.press("\r{daily_visitors}\r30\r10\r2")
+  _ = second.press(spring_keys + save + counts_c)
+  theirs = copy second.app.saved()
+
+  refused = unwrapped(first.press(save))
+  expect refused.contains("Not saved: another window") and storage.load("acme") == theirs
+  expect refused.contains("Name Spring") and refused.contains("First day 2026-12-01")
+
+  expect first.press(save).contains("Winner: Alternative 2.")
+  expect storage.load("acme")?.plan() == Plan { ..theirs.plan(), daily_visitors }
+  expect (storage.load("acme") == theirs) == (daily_visitors == 1000)
+}
+
+test "a window that opened on a new folder keeps another's traffic, even after midnight" {
+  var first = User.new(day(8)), second = User.new(day(1))
+  _ = first.press("\r1000\r30\r10\r2")
+  _ = second.press("Spring\r1000\r30\r10\r2\r50{save}")
+  first.today = day(each(8, 9))
+  expect first.press(save + save).contains("The plan is unchanged.")
+  expect storage.load("acme") == second.app.experiment
+}
+
 test "the form for counts gains a page that another window has added" {
   var counter = User.returning(day(8)), editor = User.new(day(8))
   _ = editor.press("p\r\r\r\r{clear}3{save}")
