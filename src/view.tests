@@ -967,6 +967,54 @@ test "whichever fields two windows change, the plan has the last value typed in 
   expect storage.load("acme")?.plan() == expected.to_plan()
 }
 
+// Types a value that no other `number` gives, and returns it. It opens the form if need be.
+fn User.type_into(edit self, field: Field, number: Int) -> Text {
+  if @app.screen is :results { _ = @press("p") }
+  value: Text = if field == :start { "{day(100 + number)}" } else { "{number + 1}" }
+  _ = @press(up.repeat(7) + down.repeat(Int(field)) + clear + value)
+  value
+}
+
+fn saved_fields() -> [Text; 7]? { PlanForm.filled((try storage.load("acme")).plan()).texts }
+
+type Saves = Int where 1 <= it <= 2
+data Turn { retyped: Field?, saves: Saves }
+
+test "however two windows began, a save changes just the fields that its window edited" (
+  turns: [Turn; 6],
+) {
+  first = if each(true, false) { User.new(day(1)) } else { User.returning(day(1)) }
+  var users = [first, User.new(day(2))]
+  var edited = [Map<Field, Text>(), Map<Field, Text>()]
+  for window in 0..2 {
+    for field in [Field.daily_visitors, :install_rate, :improvement, :alternatives] {
+      if users[window].app.experiment is none {
+        edited[window][field] = users[window].type_into(field, 20 + window)
+      }
+    }
+  }
+
+  // The windows take turns, on a new day each time.
+  for number, turn in turns {
+    edit user = users[number % 2]
+    edit typed = edited[number % 2]
+    user.today = day(3 + number)
+    if turn.retyped is some(field) { typed[field] = user.type_into(field, number + 2) }
+    for _ in 0..turn.saves {
+      var expected = saved_fields()
+      if not user.press(save).contains("Not saved") {
+        if edit expected is some(texts) {
+          for field, value in typed { texts[Int(field)] = value }
+        }
+
+        typed.clear()
+      }
+
+      expect expected is none or saved_fields() == expected
+    }
+  }
+}
+
 table Action | keys: Str {
   counts     | "c\r5000\r1500\r5000\r1520\r5000\r1700"
   plan       | "p"
