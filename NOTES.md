@@ -20,6 +20,7 @@ None.
 14. No verdict rests on the figures of counts that I've taken back, and the summary never shows those figures.
 15. Only the counts that I was asked about are ever taken back.
 16. No verdict hides earlier counts that failed the split in its days, or completed the original plan, unless I replaced them or took them back.
+17. Saving never undoes another window's value in a field that I didn't edit.
 
 ## Other rules
 - No amendment makes a winner easier to declare. Results must meet both the original plan and the plan as now amended: the larger of their samples for the current page, the larger of their samples for an alternative, and the longer duration counted from the later start. An alternative that has counts can't be dropped. Only the latest amendment binds, so a stricter one can be taken back.
@@ -54,5 +55,5 @@ None.
 - A save that changes the experiment first sets an existing `summary.txt` aside, unchanged, as `summary-superseded-N.txt`, with the lowest free N from 1. A notice names that file, and says to press `w`. If it can't be set aside, nothing is saved, a notice says so, and what was typed stays.
 - A save that's refused, or changes nothing, leaves the summary alone. One that then meets a disk error puts it back if it can and the experiment is unchanged, and otherwise says where it is.
 - `summary.txt` is written only when `w` is pressed, which replaces it. In it, a pasted tab is a space, and any other control character or direction mark is U+FFFD.
-- If another window has saved meanwhile, a save or a summary is refused and that window's changes are loaded. What was typed stays, to be saved again, except for totals whose first day has moved. The plan's fields that weren't edited take that window's values.
+- If another window has saved meanwhile, a save or a summary is refused and that window's changes are loaded. What was typed stays, to be saved again, except for totals whose first day has moved. The plan's fields that weren't edited take that window's values, even in a window that opened on a new folder. A field counts as edited if it differs from what the form opened with, or last took in.
 - A plan has 1 to 99 alternatives, their traffic is 1 to 99%, percentages have two decimal places at most, and visitors go up to 10¹⁵. A comma is accepted only between the thousands of a whole number.

@@ -40,7 +40,7 @@ pub fn App.tell(edit self, message: Str, tone: Tone) { @notice = Notice { messag
 // Takes in what another window has saved, and brings the open form up to date with it.
 fn App.catch_up(edit self, latest: Experiment) {
   match edit @screen {
-    :planning(form) => if @experiment is some(seen) { form.follow(seen.plan(), latest.plan()) }
+    :planning(form) => form.follow(latest.plan())
     :counting(form) => form.fit(latest)
     :results | :taking_back(_) => {}
   }

@@ -18,33 +18,37 @@ pub table Field  | label: Str                  | hint: Str {
 
 pub fn Field.problem(self, message: Str) -> Problem { Problem { field: @name, message } }
 
-// `texts` has an entry for each Field. Only an amendment has a reason.
-pub data PlanForm { texts: [Text; 7], reason: Text = "" }
-
-pub fn PlanForm.blank(today: Date) -> PlanForm {
-  PlanForm { texts: ["", "", "", "", "", "", "{today}"] }
+// Each array has an entry for each Field. Only an amendment has a reason.
+pub data PlanForm {
+  texts: [Text; 7],
+  unedited: [Text; 7],  // what `texts` would hold if nothing had been typed
+  reason: Text = "",
 }
+
+fn PlanForm.new(texts: [Text; 7]) -> PlanForm { PlanForm { texts, unedited: texts } }
+
+pub fn PlanForm.blank(today: Date) -> PlanForm { PlanForm.new(["", "", "", "", "", "", "{today}"]) }
 
 pub fn PlanForm.filled(plan: Plan) -> PlanForm {
-  PlanForm {
-    texts: [
-      plan.name,
-      "{plan.daily_visitors}",
-      plan.install_rate.text().without_trailing_zeros(),
-      plan.improvement.text().without_trailing_zeros(),
-      "{plan.alternatives}",
-      plan.traffic.map(traffic => traffic.text().without_trailing_zeros()) else "",
-      "{plan.start}",
-    ],
-  }
+  PlanForm.new([
+    plan.name,
+    "{plan.daily_visitors}",
+    plan.install_rate.text().without_trailing_zeros(),
+    plan.improvement.text().without_trailing_zeros(),
+    "{plan.alternatives}",
+    plan.traffic.map(traffic => traffic.text().without_trailing_zeros()) else "",
+    "{plan.start}",
+  ])
 }
 
-// The saved plan has changed from `was` to `now`, so the fields that weren't edited follow it.
-pub fn PlanForm.follow(edit self, was: Plan, now: Plan) {
-  (before, after) = (PlanForm.filled(was), PlanForm.filled(now))
+// Another window has saved this plan, so the fields that weren't edited follow it.
+pub fn PlanForm.follow(edit self, plan: Plan) {
+  saved = PlanForm.filled(plan).texts
   for index in 0..@texts.size {
-    if @texts[index] == before.texts[index] { @texts[index] = after.texts[index] }
+    if @texts[index] == @unedited[index] { @texts[index] = saved[index] }
   }
+
+  @unedited = saved
 }
 
 fn PlanForm.typed(self, field: Field) -> Str { unicode.trim(@texts[Int(field)]) }
