@@ -878,6 +878,21 @@ test "a slip that was corrected didn't complete the plan" {
   }
 }
 
+test "more new installs than new visitors are cautioned, until they're replaced" {
+  var user = User.after_december(2)
+  _ = user.press(enter_counts("2026-12-13", [(4700, 1410), (4700, 1420), (4700, 1400)]))
+  for (installs, is_cautioned) in [(1850, true), (1701, true), (1700, false)] {
+    pages = [(5000, 1500), (5000, 1520), (5000, installs)]
+    for text in user.results_after(enter_counts("2026-12-14", pages)) {
+      expect text.contains("Winner: Alternative 2.") and text.contains("mistyped") == is_cautioned
+      expect is_cautioned == text.contains(
+        "Alternative 2's installs rose by more than its visitors between the counts through "
+          + "2026-12-13 and those through 2026-12-14, so a total may be mistyped."
+      )
+    }
+  }
+}
+
 test "an edit becomes an amendment if another window enters counts first" {
   var counter = User.returning(day(8)), editor = User.new(day(8))
   _ = editor.press("p\r{clear}900")
