@@ -10,6 +10,8 @@ table Figures | visitors: [Int; 3] | installs: [Int; 3] | is_even: Bool {
   short       | [4500, 4500, 4500] | [1350, 1350, 1350] | true
   level       | [4700, 4700, 4700] | [1410, 1420, 1400] | true
   winning     | [5000, 5000, 5000] | [1500, 1520, 1700] | true
+  jumping     | [5000, 5000, 5000] | [1710, 1721, 1850] | true
+  stalled     | [4700, 4700, 4700] | [1500, 1520, 1701] | true
   lopsided    | [6000, 5000, 4000] | [1800, 1500, 1200] | false
 }
 
@@ -117,6 +119,38 @@ test "the results name the first earlier set that completed the plan, and no oth
       expect words.contains("The counts through {day(entry.through)} had already completed")
     } else {
       expect not words.contains("already completed")
+    }
+  }
+}
+
+// The first page that has more new installs than new visitors, and at least one.
+fn Figures.jump_from(self, before: Figures) -> Str? {
+  for page, name in ["Current page", "Alternative 1", "Alternative 2"] {
+    new_installs = @installs[page] - before.installs[page]
+    if new_installs > max(0, @visitors[page] - before.visitors[page]) { return name }
+  }
+
+  none
+}
+
+test "the results name the first page whose installs outran its visitors, and no other" (
+  rounds: Rounds,
+) {
+  var history = History.new()
+  for step in steps_in(rounds) {
+    history.apply(step)
+    last = history.standing.last() else continue
+    before =
+      history.earlier().filter(entry => entry.from == last.from and entry.through < last.through)
+    words = history.words()
+    if before.max_by(entry => entry.through) is some(previous)
+        and last.figures.jump_from(previous.figures) is some(name) {
+      expect words.contains(
+        "{name}'s installs rose by more than its visitors between the counts through "
+          + "{day(previous.through)} and those through {day(last.through)}"
+      )
+    } else {
+      expect not words.contains("mistyped")
     }
   }
 }
