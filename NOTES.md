@@ -44,6 +44,7 @@ None.
 - A set of counts is *replaced* if a set that was entered later, and stands, runs from and through the same days.
 - If the last counts pass the split, but share a day with a set that failed it and isn't replaced, a caution gives the latest day that such a set runs through, even if the verdict is withheld. The check stays ticked, and says that earlier counts weren't in line with the planned shares.
 - The caution for a second look is given just when an earlier set that isn't replaced completed the original plan, whichever days the last counts cover, and even if the verdict is withheld. It names the first such set that was entered. A set completes that plan if it passes the split, and has its samples and its weeks from the set's own first day.
+- The last counts are compared with the set, from the same first day and not replaced, that runs through the latest day before theirs. If a page's installs rose, and by more than its visitors did, a caution names the first such page and both days, even if the verdict is withheld. The counts are still saved. A page that only one of the sets has is left out.
 - The first version didn't save which counts came before an amendment. For the cautions, the first set did, and so did any that was entered on an earlier day or ends before the amended first day. Any other that was entered on the day of the amendment is taken to come after it, except in asking whether it completed the plan.
 - Every verdict on counts that run past the Duration check's last day has a caution, on the Results tab and in the summary. It says how many days past they run, counting the day that they run through even if it isn't over, and that unless those days were needed to reach the sample, choosing when to stop raises the chance of a false winner. A withheld verdict doesn't get it.
 - Differences are shown while the verdict is withheld, and are marked provisional.

@@ -113,6 +113,10 @@ test "a folder whose alternative came late can't keep its first day under new sh
   }
 }
 
+test "a page that came late isn't compared with counts that leave it out" {
+  expect verdict.install_jump(json.decode_saved<Experiment>(added_late)) is none
+}
+
 test "a folder whose alternative came late can have all of its counts taken back" {
   var experiment = json.decode_saved<Experiment>(added_late)
   for _ in 0..experiment.history.size { take_back_last(edit experiment) }

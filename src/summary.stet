@@ -64,6 +64,13 @@ pub fn results(experiment: Experiment) -> List<Block> {
     cautions.push("Some counts were corrected. The earlier ones are still listed under Counts.")
   }
 
+  if verdict.install_jump(experiment) is some(jump) {
+    cautions.push(
+      "{results_report.page_name(jump.page)}'s installs rose by more than its visitors between the "
+        + "counts through {jump.before} and those through {jump.after}, so a total may be mistyped."
+    )
+  }
+
   if verdict.split_failed_through(experiment) is some(date) {
     cautions.push(
       "The counts through {date} failed the traffic split. Totals that include those days can "

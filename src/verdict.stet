@@ -139,6 +139,45 @@ pub fn overran_from(experiment: Experiment) -> Date? {
   none
 }
 
+// The set from the same first day as `history[last]`, and not replaced, that runs through the
+// latest day before it does.
+fn previous_totals(experiment: Experiment, last: Size) -> Size? {
+  history = experiment.history
+  var found: Size? = none
+
+  // A set that's replaced gives way to the later one with its days.
+  for index in 0..last {
+    counts = history[index]
+    if counts.stands
+        and counts.through < history[last].through
+        and experiment.ran_from(index) == experiment.ran_from(last)
+        and not (found is some(other) and history[other].through > counts.through) {
+      found = index
+    }
+  }
+
+  found
+}
+
+// A page's installs rose by more than its visitors, between counts through these two days.
+pub data Jump { page: Int, before: Date, after: Date }
+
+// Returns the first such page in the last counts.
+pub fn install_jump(experiment: Experiment) -> Jump? {
+  last = try experiment.last_standing()
+  previous = try previous_totals(experiment, last)
+  (before, after) = (experiment.history[previous], experiment.history[last])
+  for page, earlier in before.tallies {
+    if after.tallies.get(page) is some(later)
+        and later.installs > earlier.installs
+        and later.installs - earlier.installs > later.visitors - earlier.visitors {
+      return Jump { page, before: before.through, after: after.through }
+    }
+  }
+
+  none
+}
+
 // If there's a verdict on counts that run past the last day, returns by how many days.
 pub fn days_late(experiment: Experiment) -> Int? {
   claim if experiment.latest_counts() is some(counts) and rules.is_complete(experiment) {
