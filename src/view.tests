@@ -893,6 +893,53 @@ test "more new installs than new visitors are cautioned, until they're replaced"
   }
 }
 
+const rough = "the 95% is rough, and a false winner can be likelier."
+
+test "a small sample is called rough on the form and in the verdict, and is still saved" {
+  var user = User.new(Date { year: 2027, month: 1, day: 8 })
+  form = user.press("\r1000\r1\r1000\r5\r10\r{clear}2026-12-01")
+  for words in ["needs 3,030 visitors", "needs 68.", rough, "Save the plan"] {
+    expect form.contains(words)
+  }
+
+  expect user.press(save).contains("The plan is saved.")
+  times = each(1, 10)
+  pages = [(3060, 31), (68, 3), (68, 1), (68, 0), (68, 1), (68, 0)].map(
+    ((visitors, installs)) => (times * visitors, times * installs)
+  )
+  for text in user.results_after(enter_counts("2026-12-07", pages)) {
+    expect text.contains("Winner: Alternative 1.") and text.contains(rough) == (times == 1)
+  }
+}
+
+test "the form's warning starts just below 5 installs" {
+  var user = User.new(day(1))
+  enough = user.press("\r1000\r10\r231\r1")
+  expect enough.contains("needs 50 visitors") and not enough.contains(rough)
+  small = user.press("{up}{clear}234")
+  expect small.contains("needs 49 visitors") and small.contains(rough)
+}
+
+test "the usual plan isn't rough, and nor is its verdict" {
+  var user = User.after_december(2)
+  expect not user.press("p").contains(rough)
+  _ = user.press(escape)
+  for text in user.results_after(counts_c) { expect not text.contains(rough) }
+}
+
+test "at 80 by 24, the longest amendment has room for the warning, and then for a refusal" {
+  var user = User.new(day(20))
+  _ = user.press("Icons\r20\r1\r1000\r5\r10\r{clear}{day(1)}{save}")
+  _ = user.press(enter_counts("{day(7)}", [(9, 1); 6]) + "uy")
+  form = user.press(amend(5, "{day(1)}", "50").trim_suffix(save) + "\rRisky")
+  refused = user.press(save)
+  for words in ["Name", "Reason", "Run it for", "traffic needs", "Equal shares would", rough] {
+    expect form.contains(words) and refused.contains(words)
+  }
+
+  expect form.contains("Save the amendment") and refused.contains("apply too.")
+}
+
 test "an edit becomes an amendment if another window enters counts first" {
   var counter = User.returning(day(8)), editor = User.new(day(8))
   _ = editor.press("p\r{clear}900")
