@@ -92,6 +92,27 @@ test "every verdict on late counts says how late they are, and nothing else does
   expect words.contains("The counts run {past.with_noun("day")} past the last day.") == is_due
 }
 
+type FewInstalls = Int where 0 <= it <= 40
+
+// The current page has 3,000 visitors, so at its rate 25 installs there are 5 among 600.
+test "every verdict with a small page is called rough, and nothing else is" (few: FewInstalls) {
+  plan = Plan { ..plan_at(2, 28.57), install_rate: 30, improvement: 200 }
+  (first, second) = each((600, 600), (599, 600), (600, 599))
+  installs = each(few, 3000 - few)
+  last_day = each(6, 7)
+  var experiment = experiment_through(1, [(10, 0), (2, 0), (2, 0)], plan)
+  experiment.record(counts_through(last_day, [
+    (3000, installs),
+    (first, 0),
+    (second, each(0, 300)),
+  ]))
+
+  words = blocks.to_text(results(experiment)).replace("\n", " ")
+  expect words.starts_with("No winner can be declared.") == (last_day == 6)
+  is_small = few < 25 or (few == 25 and min(first, second) < 600)
+  expect words.contains("the 95% is rough") == (is_small and last_day == 7)
+}
+
 test "totals from a new first day aren't a correction, and their days count from there" {
   var experiment = experiment_through(7, second_wins)
   experiment.change_plan(Plan { ..usual_plan(), start: day(8) }, "", day(8))

@@ -927,6 +927,26 @@ test "the usual plan isn't rough, and nor is its verdict" {
   for text in user.results_after(counts_c) { expect not text.contains(rough) }
 }
 
+// The number that follows these words on the screen.
+fn number_after(words: Str, screen: Str) -> Int {
+  word_after(words, screen).trim_suffix(".").replace(",", "").to_int() else panic("it's a number")
+}
+
+type WholeRate = Int where 1 <= it <= 99
+
+test "the form warns just when a sample that it shows is small at the rate typed" (
+  rate: WholeRate,
+) {
+  var user = if each(false, true) { User.with_a_week_at_10() } else { User.new(day(1)) }
+  if user.app.experiment is not none { _ = user.press("p") }
+
+  // This improvement is nearly the largest that the rate allows, so its samples are small.
+  keys = [1000, rate, (10_000 / rate - 100) / each(1, 4), 2, each(10, 90)]
+  form = user.press(keys.map(number => "\r{clear}{max(number, 1)}").join(""))
+  samples = ["the current page needs", "alternatives needs"].map(words => number_after(words, form))
+  expect form.contains(rough) == samples.any(sample => sample * min(rate, 100 - rate) / 100 < 5)
+}
+
 test "at 80 by 24, the longest amendment has room for the warning, and then for a refusal" {
   var user = User.new(day(20))
   _ = user.press("Icons\r20\r1\r1000\r5\r10\r{clear}{day(1)}{save}")
