@@ -28,7 +28,7 @@ None.
 - The smallest improvement is relative: 10% on a rate of 30% means 33%. The form shows both rates.
 - The alternatives divide "Traffic to alternatives %" equally, and the current page has the rest. Blank means equal shares. A number that gives exactly equal shares is the same shares as blank, though it's kept as typed, and changing one to the other is listed as an amendment.
 - Each page is held to its own sample, and the weeks are the fewest in which every page's share of the daily visitors reaches it. A plan that needs over 10¹⁵ visitors on a page is refused, with the reason.
-- With unequal shares, the form shows both shares, both samples and the weeks that equal shares would take. In an amendment, those weeks allow for the original plan's samples and duration too. At 80 by 24, the field being typed in, the samples, the weeks and any refusal are visible together.
+- With unequal shares, the form shows both shares, both samples and the weeks that equal shares would take. In an amendment, those weeks allow for the original plan's samples and duration too. At 80 by 24, the field being typed in, the samples, the weeks, any warning of a small page and any refusal are visible together.
 - If the original plan, the amended plan or the last counts have unequal shares, the Sample check gives both the current page and the least visited alternative.
 - The split is tested against the shares that were planned when the counts were entered. If those are unequal, or it fails, the results give each page's planned and actual share. With no visitors, the actual share is "n/a". Shares are shown to two decimals, with halves rounded up, but used exactly.
 - If the amended plan's traffic needs more whole weeks than the duration to reach the samples, the form, the Plan tab and the summary say how many. The Duration check doesn't wait for them.
@@ -47,6 +47,7 @@ None.
 - The last counts are compared with the set, from the same first day and not replaced, that runs through the latest day before theirs. If a page's installs rose, and by more than its visitors did, a caution names the first such page and both days, even if the verdict is withheld. The counts are still saved. A page that only one of the sets has is left out.
 - The first version didn't save which counts came before an amendment. For the cautions, the first set did, and so did any that was entered on an earlier day or ends before the amended first day. Any other that was entered on the day of the amendment is taken to come after it, except in asking whether it completed the plan.
 - Every verdict on counts that run past the Duration check's last day has a caution, on the Results tab and in the summary. It says how many days past they run, counting the day that they run through even if it isn't over, and that unless those days were needed to reach the sample, choosing when to stop raises the chance of a false winner. A withheld verdict doesn't get it.
+- A page is *small* if its visitors, at the current page's rate, would give fewer than 5 installs, or fewer than 5 who don't install, worked out exactly. The form then says that the 95% is rough and that a false winner can be likelier, going by the samples that it shows and the rate typed, and still saves. Every verdict says so in a caution, going by the last counts alone. A withheld verdict doesn't.
 - Differences are shown while the verdict is withheld, and are marked provisional.
 - Alternatives that tie for the highest rate are joint winners.
 - An amendment that adds an alternative needs a first day after the day that the last counts entered without it run through. While it's in the plan, no amendment can bring the first day back before that. The form refuses either, says why, and gives the earliest first day allowed. An alternative that has no counts can be taken out again.

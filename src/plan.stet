@@ -68,6 +68,10 @@ pub data Samples { current: Int, alternative: Int }
 
 pub fn Samples.is_equal(self) -> Bool { @current == @alternative }
 
+pub fn Samples.has_small_page(self, rate: InstallRate) -> Bool {
+  stats.is_small_sample(min(@current, @alternative), rate.units, whole)
+}
+
 pub fn Plan.samples(self) -> Samples {
   // Each is the least whole number that isn't below the formula's answer.
   claim @is_least(result.current, @shares().current, @shares().alternative)

@@ -3,7 +3,7 @@ import extra/term_ui as ui
 import ./experiment { Experiment }
 import ./plan { Plan, Samples }
 import ./plan_form { Field, PlanForm, too_many_visitors }
-import ./plan_report { dates, each_alternative, longer_wait_words, percent }
+import ./plan_report { dates, each_alternative, longer_wait_words, percent, small_sample_words }
 import ./verdict
 import ./widgets { FormOutcome }
 
@@ -90,6 +90,9 @@ fn preview(form: PlanForm, original: Plan?) {
         + "across {plan.alternatives.with_noun("comparison")}.",
       style: widgets.dim,
     )
+    if target.samples.has_small_page(plan.install_rate) {
+      ui.text(small_sample_words, style: widgets.style_of(:caution))
+    }
   })
 }
 

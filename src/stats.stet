@@ -33,6 +33,14 @@ pub fn critical_z(comparisons: Alternatives) -> F64 {
 // How many standard errors beyond `critical_z` a real difference must be, to be found often enough.
 pub fn power_z() -> F64 { z_score(miss_rate) }
 
+// Whether these visitors, at a rate of `installs` in `out_of`, would give fewer than 5 installs or
+// fewer than 5 who don't install. The normal distribution is then a poor guide to the error rates.
+pub fn is_small_sample(visitors: Int, installs: Int, out_of: Int) -> Bool {
+  require 0 <= installs <= out_of
+
+  i128(visitors) * min(installs, out_of - installs) < 5 * i128(out_of)
+}
+
 // Returns the chance that a chi-square variable is at least `statistic`. One and two degrees of
 // freedom have closed forms, and each further two add a term.
 pub fn chi_square_tail(statistic: F64, degrees: Alternatives) -> F64 {

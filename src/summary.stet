@@ -2,7 +2,7 @@
 import ./blocks { Block }
 import ./counts { Counts, split_threshold }
 import ./experiment { Experiment }
-import ./plan_report { each_alternative, percent }
+import ./plan_report { each_alternative, percent, small_sample_words }
 import ./results_report
 import ./verdict
 
@@ -85,6 +85,7 @@ pub fn results(experiment: Experiment) -> List<Block> {
     )
   }
 
+  if verdict.is_rough(experiment) { cautions.push(small_sample_words) }
   if verdict.days_late(experiment) is some(days) { cautions.push(late_caution(days)) }
 
   var section = results_report.section(experiment)

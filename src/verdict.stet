@@ -5,6 +5,7 @@ import ./difference { Difference }
 import ./experiment { Experiment, later_start }
 import ./plan { Plan, Samples }
 import ./rules
+import ./stats
 
 // What the counts have to reach: each page's sample, and `weeks` from `start`.
 pub data Target { samples: Samples, weeks: Int, start: Date }
@@ -192,6 +193,16 @@ pub fn days_late(experiment: Experiment) -> Int? {
   needed = target(experiment)
   days = time.days_between(needed.start, counts.through) + 1 - needed.days()
   if days > 0 { days } else { none }
+}
+
+// Whether there's a verdict, and one of its pages is small at the current page's rate.
+pub fn is_rough(experiment: Experiment) -> Bool {
+  counts = experiment.latest_counts() else return false
+  current = counts.tallies[0]
+  obstacles(experiment).is_empty()
+    and counts.tallies.any(
+      tally => stats.is_small_sample(tally.visitors, current.installs, current.visitors)
+    )
 }
 
 pub fn against_current(counts: Counts, alternative: Int) -> Difference? {
