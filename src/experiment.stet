@@ -122,6 +122,10 @@ fn Amendment.comes_before(self, index: Size, counts: Counts) -> Bool {
 // It's `counted_from`, put right for the first version's folders. The cautions go by this, but the
 // verdict can't, since those folders have to keep theirs.
 pub fn Experiment.ran_from(self, index: Size) -> Date {
+  claim if @amendments.all(amendment => amendment.counts_before > 0) {
+    result == @counted_from(index)
+  }
+
   counts = @history[index]
   in_force = @amendments.last_where(amendment => amendment.comes_before(index, counts))
     else return @original.start

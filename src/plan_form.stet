@@ -43,6 +43,11 @@ pub fn PlanForm.filled(plan: Plan) -> PlanForm {
 
 // Another window has saved this plan, so the fields that weren't edited follow it.
 pub fn PlanForm.follow(edit self, plan: Plan) {
+  claim @unedited == PlanForm.filled(plan).texts and @reason == old @reason
+  claim every index, typed in old @texts {
+    @texts[index] == if typed == (old @unedited)[index] { @unedited[index] } else { typed }
+  }
+
   saved = PlanForm.filled(plan).texts
   for index in 0..@texts.size {
     if @texts[index] == @unedited[index] { @texts[index] = saved[index] }

@@ -88,6 +88,31 @@ pub spec fn keeps_shares_apart(experiment: Experiment) -> Bool {
   last_end_before(experiment, first_day(experiment), counts => counts.planned_shares() != planned)
 }
 
+pub spec fn covers(experiment: Experiment, index: Int, day: Int) -> Bool {
+  experiment.ran_from(index).day_number() <= day <= experiment.history[index].through.day_number()
+}
+
+// These counts failed the split and aren't replaced, and one of their days is in those at `last`.
+pub spec fn failed_split_within(experiment: Experiment, index: Int, last: Int) -> Bool {
+  opaque
+  experiment.stands_unreplaced(index)
+    and not experiment.history[index].passes_split()
+    and any day: Int {
+      covers(experiment, index, day) and covers(experiment, last, day)
+    }
+}
+
+// These counts aren't replaced, and pass the original plan's checks from their own first day.
+pub spec fn completed_original(experiment: Experiment, index: Int) -> Bool {
+  counts = experiment.history[index]
+  end = experiment.earliest_from(index).day_number() + 7 * experiment.original.weeks() - 1
+  experiment.stands_unreplaced(index)
+    and counts.passes_split()
+    and meets_samples(counts, experiment.original)
+    and counts.through.day_number() >= end
+    and counts.entered.day_number() > end
+}
+
 // In exact arithmetic, a greater share of its visitors installed.
 pub spec fn outperforms(tally: Tally, other: Tally) -> Bool {
   opaque

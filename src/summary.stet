@@ -1,10 +1,11 @@
 // The summary for the client, and the parts of it that the results page shows by themselves.
+import time { Date }
 import ./blocks { Block }
 import ./counts { Counts, split_threshold }
 import ./experiment { Experiment }
 import ./plan_report { each_alternative, percent, small_sample_words }
 import ./results_report
-import ./verdict
+import ./verdict { Jump }
 
 pub fn title(experiment: Experiment) -> Text {
   name = experiment.plan().name
@@ -34,25 +35,39 @@ fn late_caution(days: Int) -> Text {
     + "sample, choosing when to stop raises the chance of a false winner."
 }
 
-// The results, with whatever the client should know before relying on them just below the verdict.
-pub fn results(experiment: Experiment) -> List<Block> {
-  // It's the proved report, with nothing added but a caution.
-  spec report = results_report.section(experiment)
-  claim result == report
-    or (result.get(1) is some(:paragraph(_, :caution)) and result.without(1) == report)
+fn jump_caution(jump: Jump) -> Text {
+  "{results_report.page_name(jump.page)}'s installs rose by more than its visitors between the "
+    + "counts through {jump.before} and those through {jump.after}, so a total may be mistyped."
+}
 
-  // No verdict on late counts goes without its caution.
-  claim if verdict.days_late(experiment) is some(days) {
-    result.get(1) is some(:paragraph(words, :caution)) and words.ends_with(late_caution(days))
+fn split_caution(through: Date) -> Text {
+  "The counts through {through} failed the traffic split. Totals that include those days can favor "
+    + "the wrong page."
+}
+
+fn second_look_caution(through: Date) -> Text {
+  "The counts through {through} had already completed the original plan. Looking again after that "
+    + "raises the chance of a false winner."
+}
+
+// Whatever the client should know before relying on the results.
+fn cautions(experiment: Experiment) -> List<Text> {
+  claim if verdict.install_jump(experiment) is some(jump) { result.has(jump_caution(jump)) }
+  claim if verdict.split_failed_through(experiment) is some(date) {
+    result.has(split_caution(date))
   }
 
-  var cautions = List<Text>()
+  claim if verdict.overran_from(experiment) is some(date) { result.has(second_look_caution(date)) }
+  claim if verdict.is_rough(experiment) { result.has(small_sample_words) }
+  claim if verdict.days_late(experiment) is some(days) { result.last() == late_caution(days) }
+
+  var found = List<Text>()
   if experiment.saved > experiment.original.start {
-    cautions.push("The plan was saved on {experiment.saved}, after the experiment had begun.")
+    found.push("The plan was saved on {experiment.saved}, after the experiment had begun.")
   }
 
   if not experiment.amendments.is_empty() {
-    cautions.push(
+    found.push(
       "The plan has {experiment.amendments.size.with_noun("amendment")}, made after "
         + "results were entered. The results are held to both the original and the amended plan."
     )
@@ -61,35 +76,37 @@ pub fn results(experiment: Experiment) -> List<Block> {
   if any index, counts in experiment.history {
     counts.stands and is_correction(experiment, index)
   } {
-    cautions.push("Some counts were corrected. The earlier ones are still listed under Counts.")
+    found.push("Some counts were corrected. The earlier ones are still listed under Counts.")
   }
 
-  if verdict.install_jump(experiment) is some(jump) {
-    cautions.push(
-      "{results_report.page_name(jump.page)}'s installs rose by more than its visitors between the "
-        + "counts through {jump.before} and those through {jump.after}, so a total may be mistyped."
-    )
+  if verdict.install_jump(experiment) is some(jump) { found.push(jump_caution(jump)) }
+  if verdict.split_failed_through(experiment) is some(date) { found.push(split_caution(date)) }
+  if verdict.overran_from(experiment) is some(date) { found.push(second_look_caution(date)) }
+  if verdict.is_rough(experiment) { found.push(small_sample_words) }
+  if verdict.days_late(experiment) is some(days) { found.push(late_caution(days)) }
+  found
+}
+
+// The results, with their cautions just below the verdict.
+pub fn results(experiment: Experiment) -> List<Block> {
+  // It's the proved report, with nothing added but a caution.
+  spec report = results_report.section(experiment)
+  claim result == report
+    or (result.get(1) is some(:paragraph(_, :caution)) and result.without(1) == report)
+
+  // No caution is left out.
+  claim if not cautions(experiment).is_empty() {
+    result.get(1) is some(:paragraph(words, :caution)) and words == cautions(experiment).join(" ")
   }
 
-  if verdict.split_failed_through(experiment) is some(date) {
-    cautions.push(
-      "The counts through {date} failed the traffic split. Totals that include those days can "
-        + "favor the wrong page."
-    )
+  // No verdict on late counts goes without its caution.
+  claim if verdict.days_late(experiment) is some(days) {
+    result.get(1) is some(:paragraph(words, :caution)) and words.ends_with(late_caution(days))
   }
-
-  if verdict.overran_from(experiment) is some(date) {
-    cautions.push(
-      "The counts through {date} had already completed the original plan. Looking "
-        + "again after that raises the chance of a false winner."
-    )
-  }
-
-  if verdict.is_rough(experiment) { cautions.push(small_sample_words) }
-  if verdict.days_late(experiment) is some(days) { cautions.push(late_caution(days)) }
 
   var section = results_report.section(experiment)
-  if not cautions.is_empty() { section.insert(1, :paragraph(cautions.join(" "), :caution)) }
+  found = cautions(experiment)
+  if not found.is_empty() { section.insert(1, :paragraph(found.join(" "), :caution)) }
   section
 }
 

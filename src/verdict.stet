@@ -94,24 +94,44 @@ pub fn obstacles(experiment: Experiment) -> List<Obstacle> {
   found
 }
 
-fn share_a_day(experiment: Experiment, one: Size, other: Size) -> Bool {
-  max(experiment.ran_from(one), experiment.ran_from(other))
-    <= min(experiment.history[one].through, experiment.history[other].through)
+fn failed_split_within(experiment: Experiment, index: Size, last: Size) -> Bool {
+  claim result == rules.failed_split_within(experiment, index, last)
+
+  counts = experiment.history[index]
+  from = max(experiment.ran_from(index), experiment.ran_from(last))
+  through = min(counts.through, experiment.history[last].through)
+  prove if from <= through {
+    rules.covers(experiment, index, from.day_number())
+      and rules.covers(experiment, last, from.day_number())
+  }
+
+  from <= through and not counts.passes_split() and experiment.stands_unreplaced(index)
 }
 
 // If the last counts pass the split but share a day with sets that failed it, returns the latest
 // day that those run through.
 pub fn split_failed_through(experiment: Experiment) -> Date? {
+  claim if experiment.last_standing() is some(last) and experiment.history[last].passes_split() {
+    every index in 0..last {
+      if rules.failed_split_within(experiment, index, last) {
+        result is some(day) and day >= experiment.history[index].through
+      }
+    }
+  }
+
+  claim if result is some(day) {
+    experiment.last_standing() is some(last) and any index in 0..last {
+      rules.failed_split_within(experiment, index, last)
+        and experiment.history[index].through == day
+    }
+  }
+
   last = try experiment.last_standing()
   if not experiment.history[last].passes_split() { return none }
   var latest: Date? = none
   for index in 0..last {
-    counts = experiment.history[index]
-    if not counts.passes_split()
-        and share_a_day(experiment, index, last)
-        and experiment.stands_unreplaced(index) {
-      latest = max(latest else counts.through, counts.through)
-    }
+    through = experiment.history[index].through
+    if failed_split_within(experiment, index, last) { latest = max(latest else through, through) }
   }
 
   latest
@@ -131,6 +151,18 @@ fn completes_original_plan(experiment: Experiment, index: Size) -> Bool {
 // If earlier counts that aren't replaced completed the original plan, returns the last day of the
 // first that did.
 pub fn overran_from(experiment: Experiment) -> Date? {
+  claim if experiment.last_standing() is some(last) {
+    if result is some(day) {
+      any first in 0..last {
+        rules.completed_original(experiment, first)
+          and experiment.history[first].through == day
+          and every index in 0..first { not rules.completed_original(experiment, index) }
+      }
+    } else {
+      every index in 0..last { not rules.completed_original(experiment, index) }
+    }
+  }
+
   for index in 0..try experiment.last_standing() {
     if completes_original_plan(experiment, index) and experiment.stands_unreplaced(index) {
       return experiment.history[index].through
@@ -197,6 +229,15 @@ pub fn days_late(experiment: Experiment) -> Int? {
 
 // Whether there's a verdict, and one of its pages is small at the current page's rate.
 pub fn is_rough(experiment: Experiment) -> Bool {
+  claim result
+    == (rules.is_complete(experiment)
+      and experiment.latest_counts() is some(counts)
+      and counts.tallies.any(tally => {
+        current = counts.tallies[0]
+        tally.visitors * current.installs < 5 * current.visitors
+          or tally.visitors * (current.visitors - current.installs) < 5 * current.visitors
+      }))
+
   counts = experiment.latest_counts() else return false
   current = counts.tallies[0]
   obstacles(experiment).is_empty()
