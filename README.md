@@ -19,7 +19,7 @@ To keep more visitors on the current page, fill in "Traffic to alternatives %", 
 If you mistype a total, press `u` and then `y` to take those counts back, or `n` or Esc to keep them. The results then go by the counts before them, and the summary says only how many sets were taken back. Their figures stay in `experiment.json`, so don't send that to a client. Taking counts back doesn't free the plan: a change is still an amendment, and an added alternative or new shares still have to start after them. If it was the day that you mistyped, enter the counts again with the right one first.
 
 ## Cautions, and their limits
-Cautions go below the verdict, on the Results tab and in the summary, and never change it. Besides those for amendments, corrections, a late plan and a late stop, there are four. They go by the counts that you haven't taken back, and leave out a set that's *replaced*, which it is if a later set runs from and through the same days.
+Cautions go below the verdict, on the Results tab and in the summary, and never change it. Besides those for amendments, corrections, a late plan and a late stop, there are four. They go by the counts that you haven't taken back, and leave out any set that's *replaced*: one that you entered again, from and through the same days.
 
 | Caution | It's given when | What it can't tell |
 |-|-|-|

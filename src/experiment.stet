@@ -135,6 +135,10 @@ pub fn Experiment.ran_from(self, index: Size) -> Date {
 // It's `ran_from`, unless the first version moved the first day on the day that these counts were
 // entered, when they may have come first.
 pub fn Experiment.earliest_from(self, index: Size) -> Date {
+  claim if @amendments.all(amendment => amendment.counts_before > 0) {
+    result == @counted_from(index)
+  }
+
   from = @ran_from(index)
   moved = @amendments.first_where(amendment => amendment.plan.start == from) else return from
   may_come_first = moved.counts_before == 0 and moved.made == @history[index].entered
