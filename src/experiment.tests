@@ -36,14 +36,14 @@ test "an alternative can be added and taken back, but not dropped once it has co
 test "a refusal gives the day that both rules allow, and the rule that sets it" {
   var experiment = with_results()
   expect experiment.change_plan(plan_at(3, 50), "", day(3)) fails StartsTooSoon {
-    earliest: Date { year: 2027, month: 3, day: 2 },
+    earliest: Date { year: 2026, month: 12, day: 2 },
     rule: :added_alternative,
   }
 
   experiment.change_plan(Plan { ..plan_at(3, 50), start: day(2) }, "", day(3))
   experiment.record(counts_through(9, [(9, 1); 4]))
   expect experiment.change_plan(plan_at(3, 60), "", day(10)) fails StartsTooSoon {
-    earliest: Date { year: 2027, month: 3, day: 10 },
+    earliest: Date { year: 2026, month: 12, day: 10 },
     rule: :changed_shares,
   }
 }

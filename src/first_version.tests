@@ -7,7 +7,7 @@ import system { FakeDisk }
 import time { Date }
 import ./counts { Counts }
 import ./experiment { Amendment, Experiment, StartsTooSoon }
-import ./samples { counts_through, day, second_wins, take_back_last, usual_plan }
+import ./samples { counts_through, day, january_8, second_wins, take_back_last, usual_plan }
 import ./storage
 import ./verdict { Verdict }
 
@@ -43,7 +43,7 @@ test "a folder whose first day had moved keeps its winner, until it's moved agai
   var experiment = storage.load("acme") else panic("the file wasn't found")
   expect verdict.overran_from(experiment) == experiment.history[0].through
 
-  experiment.change_plan(experiment.original, "", day(1))
+  experiment.change_plan(experiment.original, "", january_8)
   expect verdict.decide(experiment) == :withheld([:moved_start])
 }
 
@@ -84,11 +84,11 @@ test "a folder whose alternative came late keeps its winner when renamed, but ca
   expect reopen(added_late) == (4558, 2, :winners([2]))
   var experiment = storage.load("acme") else panic("the file wasn't found")
   renamed = Plan { ..experiment.plan(), name: "Icons" }
-  experiment.change_plan(renamed, "", day(1))
+  experiment.change_plan(renamed, "", january_8)
   expect verdict.decide(experiment) == :winners([2])
 
   sooner = Plan { ..renamed, start: Date { year: 2026, month: 11, day: 30 } }
-  expect experiment.change_plan(sooner, "", day(1)) fails StartsTooSoon {
+  expect experiment.change_plan(sooner, "", january_8) fails StartsTooSoon {
     earliest: Date { year: 2026, month: 12, day: 1 },
     rule: :added_alternative,
   }
@@ -96,7 +96,7 @@ test "a folder whose alternative came late keeps its winner when renamed, but ca
   expect experiment.change_plan(
     Plan { ..renamed, alternatives: 3 },
     "",
-    day(1),
+    january_8,
   ) fails StartsTooSoon {
     earliest: Date { year: 2026, month: 12, day: 15 },
     rule: :added_alternative,
@@ -107,7 +107,7 @@ test "a folder whose alternative came late can't keep its first day under new sh
   _ = reopen(added_late)
   var experiment = storage.load("acme") else panic("the file wasn't found")
   at_50 = Plan { ..experiment.plan(), traffic: 50 }
-  expect experiment.change_plan(at_50, "", day(1)) fails StartsTooSoon {
+  expect experiment.change_plan(at_50, "", january_8) fails StartsTooSoon {
     earliest: Date { year: 2026, month: 12, day: 15 },
     rule: :changed_shares,
   }

@@ -3,7 +3,8 @@ import sockets { FakeSignals }
 import system { FakeDisk, FakeEnv, FakeLog, FakeStdin, FakeStdout }
 import tasks
 import unix { FakeTerminal }
-import ./samples { day, on_each_page, usual_plan }
+import ./plan { Plan }
+import ./samples { on_each_page, usual_plan }
 
 with Env = FakeEnv { vars: Map(), arguments: ["acme"] },
   Fs, Disk, FileInfo, FileControl = FakeDisk.new(),
@@ -24,7 +25,8 @@ test "a plan is saved, q quits, and the terminal is put back" {
 
 test "a window that's left open gives its winner only after local midnight on the last day" {
   run_as_written()
-  _ = storage.save("acme", none, Experiment.new(usual_plan(), day(1)))
+  start = Date { year: 2027, month: 3, day: 1 }  // where the simulated clock starts
+  _ = storage.save("acme", none, Experiment.new(Plan { ..usual_plan(), start }, start))
   _ = tasks.sleep(24h * 13 + 14h + 58m)  // from 09:00 on day 1 to 23:58 on day 14, in UTC
   keys = "c\x152027-03-14\r5000\r1500\r5000\r1520\r5000\r1700\x13w"
   (pause, zone_rule, is_over) = each((1m, "UTC", false), (3m, "UTC", true), (3m, "EST5", false))

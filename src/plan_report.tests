@@ -8,9 +8,9 @@ test "amendments appear beside the original plan, each with what it changed" {
   experiment.change_plan(slower, "Ads were paused", day(15))
   experiment.change_plan(Plan { ..slower, name: "Icons" }, "", day(16))
   expect blocks.to_text(section(experiment)) == """
-    The plan was saved on 2027-02-28, before any counts were entered. To meet both
+    The plan was saved on 2026-11-30, before any counts were entered. To meet both
     it and the amended plan takes 4,558 visitors on each of 3 pages, and 3 weeks
-    (2027-03-01 to 2027-03-21).
+    (2026-12-01 to 2026-12-21).
 
                                  Original  As amended
     Daily visitors                  1,000         800
@@ -18,16 +18,16 @@ test "amendments appear beside the original plan, each with what it changed" {
     Smallest improvement              10%        same
     Alternatives                        2        same
     Traffic to alternatives  equal shares        same
-    First day                  2027-03-01        same
+    First day                  2026-12-01        same
     Improved install rate             33%        same
     Sample per page                 4,558        same
     Duration                      2 weeks     3 weeks
-    Last day                   2027-03-14  2027-03-21
+    Last day                   2026-12-14  2026-12-21
 
-    Amendment 1, 2027-03-15. Daily visitors: 1,000 → 800. Duration: 2 weeks → 3
-    weeks. Last day: 2027-03-14 → 2027-03-21. Reason: Ads were paused
+    Amendment 1, 2026-12-15. Daily visitors: 1,000 → 800. Duration: 2 weeks → 3
+    weeks. Last day: 2026-12-14 → 2026-12-21. Reason: Ads were paused
 
-    Amendment 2, 2027-03-16. Name: "Spring screenshots" → "Icons". No reason was
+    Amendment 2, 2026-12-16. Name: "Spring screenshots" → "Icons". No reason was
     given.
 
     """

@@ -13,7 +13,7 @@ test "a finished experiment shows its winner, its checks and its intervals" {
     page.
 
     ✓ Sample: 5,000 of 4,558 visitors on the least visited page.
-    ✓ Duration: 14 of 14 full days (2027-03-01 to 2027-03-14).
+    ✓ Duration: 14 of 14 full days (2026-12-01 to 2026-12-14).
     ✓ Traffic split: no sign of uneven traffic (p = 1.000).
 
     Page           Visitors  Installs    Rate  Difference    95% interval
@@ -67,7 +67,7 @@ test "an amended plan's checks give the larger sample, and the longer duration f
 
   experiment.record(experiment.history[0])
   expect report(experiment).contains("✗ Sample: 4,990 of 7,085 visitors")
-  expect report(experiment).contains("✗ Duration: 7 of 14 full days (2027-03-08 to 2027-03-21).")
+  expect report(experiment).contains("✗ Duration: 7 of 14 full days (2026-12-08 to 2026-12-21).")
 }
 
 test "a narrow interval gets more places" {

@@ -6,10 +6,13 @@ import ./plan { Plan, Samples }
 import ./shares { Traffic }
 import ./stats { Alternatives }
 
-// Day 1 is the day on which `usual_plan` starts.
+// The calendar of all the tests. `usual_plan` starts on day 1, so `day(14)` is 2026-12-14.
 pub fn day(number: Int) -> Date {
-  Date { year: 2027, month: 3, day: 1 }.plus_days(number - 1) else panic("it's in the calendar")
+  Date { year: 2026, month: 12, day: 1 }.plus_days(number - 1) else panic("it's in the calendar")
 }
+
+// This is after every day that most tests count.
+pub const january_8 = Date { year: 2027, month: 1, day: 8 }
 
 // It needs 4,558 visitors on each of three pages, and two weeks.
 pub fn usual_plan() -> Plan {

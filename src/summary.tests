@@ -11,8 +11,8 @@ test "an experiment that kept to its plan has every section, and no cautions" {
   var experiment = experiment_through(13, no_difference)
   experiment.record(counts_through(14, second_wins))
   text = to_text(experiment)
-  expect text.starts_with("Spring screenshots: results through 2027-03-14\n")
-  expect text.contains(each("+1.91 to +6.09", "\nPlan\n", "Through 2027-03-13", "\nMethod\n"))
+  expect text.starts_with("Spring screenshots: results through 2026-12-14\n")
+  expect text.contains(each("+1.91 to +6.09", "\nPlan\n", "Through 2026-12-13", "\nMethod\n"))
   expect not whole(experiment).any(block => block is :paragraph(_, :caution))
 }
 
@@ -37,14 +37,14 @@ test "earlier counts are listed as they were entered, and one install fewer is a
   var experiment = experiment_through(7, [(10, 1), (20, 2), (30, 3)])
   experiment.record(counts_through(8, [(11, 4), (21, 5), (31, 2)]))
   expect blocks.to_text(history(experiment)) == """
-    Through 2027-03-08, entered on 2027-03-09 as a correction:
+    Through 2026-12-08, entered on 2026-12-09 as a correction:
 
     Page           Visitors  Installs
     Current page         11         4
     Alternative 1        21         5
     Alternative 2        31         2
 
-    Through 2027-03-07, entered on 2027-03-08:
+    Through 2026-12-07, entered on 2026-12-08:
 
     Page           Visitors  Installs
     Current page         10         1
@@ -57,7 +57,7 @@ test "earlier counts are listed as they were entered, and one install fewer is a
 test "the client is told if the winner came from running past the plan's end" {
   var experiment = experiment_through(14, no_difference)
   experiment.record(counts_through(21, second_wins))
-  expect to_text(experiment).contains("The counts through 2027-03-14 had already completed")
+  expect to_text(experiment).contains("The counts through 2026-12-14 had already completed")
 }
 
 // Counts for each verdict, and then for a short sample and an uneven split.
@@ -119,7 +119,7 @@ test "totals from a new first day aren't a correction, and their days count from
   experiment.record(counts_through(15, no_difference))
   experiment.record(counts_through(21, second_wins))
   text = to_text(experiment)
-  expect text.contains("entered on 2027-03-16 as new totals since 2027-03-08:")
+  expect text.contains("entered on 2026-12-16 as new totals since 2026-12-08:")
   expect not text.contains("correct") and not text.contains("already completed")
 
   experiment.record(counts_through(22, second_wins))
@@ -131,7 +131,7 @@ test "the sets that were taken back are counted, even when none stand" {
   experiment.record(counts_through(14, second_wins))
   take_back_last(edit experiment)
   expect blocks.to_text(history(experiment))
-    .starts_with("1 set was taken back, and isn't listed.\n\nThrough 2027-03-07")
+    .starts_with("1 set was taken back, and isn't listed.\n\nThrough 2026-12-07")
 
   take_back_last(edit experiment)
   expect blocks.to_text(history(experiment))

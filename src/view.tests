@@ -4,7 +4,7 @@ import system { FakeDisk }
 import ./counts { Counts }
 import ./plan { Plan }
 import ./plan_form { Field, PlanForm }
-import ./samples { counts_through, day, second_wins, usual_plan }
+import ./samples { counts_through, day, january_8, second_wins, usual_plan }
 import ./storage
 
 with Fs, Disk, FileInfo, FileControl = FakeDisk.new()
@@ -35,7 +35,7 @@ test "the form works out the sample and the weeks as they're typed" {
   var user = User.new(day(1))
   expect user.press("").contains("Enter the daily visitors")
   screen = user.press(usual_keys)
-  expect screen.contains("Run it for 2 weeks: 2027-03-01 to 2027-03-14")
+  expect screen.contains("Run it for 2 weeks: 2026-12-01 to 2026-12-14")
   expect screen.contains("Each of the 3 pages needs 4,558 visitors, or 13,674 in all.")
   expect user.press("{down}{up}{up}{up}{clear}3").contains("Run it for 3 weeks")
 }
@@ -46,7 +46,7 @@ test "saving opens the results page, and so does the next run" {
   expect storage.load("acme") == Experiment.new(usual_plan(), day(1))
 
   user = User.new(day(2))
-  expect user.press(right).contains("The plan was saved on 2027-03-01")
+  expect user.press(right).contains("The plan was saved on 2026-12-01")
   expect user.press("w").contains("summary.txt")
   expect io.read_text("acme/summary.txt").contains("The plan needs 4,558 visitors")
 }
@@ -88,7 +88,7 @@ test "the same counts win only once the last day is over" {
   var user = User.returning(day(14))
   expect user.press("c\r{winning_counts}").contains("✗ Duration: 13 of 14")
   expect user.press("c").contains("was 1,520")
-  expect user.press("{clear}2027-03-14\r{winning_counts}").contains("No winner can be declared.")
+  expect user.press("{clear}2026-12-14\r{winning_counts}").contains("No winner can be declared.")
 
   user.today = day(15)
   expect user.press("").contains("No winner can be declared.")
@@ -143,8 +143,8 @@ test "the screen and the summary give the same verdict and ticks, on each side o
 test "counts that can't be right are refused, at the field that's wrong" {
   var user = User.returning(day(8))
   mistakes: List<(Text, Text)> = [
-    ("{clear}2027-03-09\r{winning_counts}", "through"),
-    ("{clear}2027-02-28\r{winning_counts}", "through"),
+    ("{clear}2026-12-09\r{winning_counts}", "through"),
+    ("{clear}2026-11-30\r{winning_counts}", "through"),
     ("{clear}Monday\r{winning_counts}", "through"),
     ("\r9\r1\r9\r10\r9\r1{save}", "installs 1"),
     ("\r9\r1\r9\r1{save}", "visitors 2"),
@@ -193,7 +193,7 @@ fn move_first_day(to: Date) -> Text { "p\r\r\r\r\r\r{clear}{to}{save}" }
 test "one day's counts don't win when the first day is moved back" {
   var user = User.returning(day(15))
   _ = user.press("c\r9\r1\r9\r1\r9\r1{save}" + move_first_day(day(14)))
-  expect user.press("c").contains("totals since 2027-03-14")
+  expect user.press("c").contains("totals since 2026-12-14")
   expect user.press("\r{winning_counts}").contains("✗ Duration: 1 of 14")
   screen = user.press(move_first_day(day(1)))
   expect screen.contains("No winner can be declared.") and screen.contains("✗ Duration")
@@ -202,7 +202,7 @@ test "one day's counts don't win when the first day is moved back" {
 test "an earlier first day doesn't let visitors from before the plan fill its sample" {
   var user = User.returning(day(15))
   _ = user.press("c\r9\r1\r9\r1\r9\r1{save}" + move_first_day(day(-20)))
-  expect user.press("c").contains("totals since 2027-03-01")
+  expect user.press("c").contains("totals since 2026-12-01")
 }
 
 type Week = Int where -1 <= it <= 4
@@ -242,7 +242,7 @@ test "however the first day moves, a winner is just for two weeks' totals from t
 test "the form for an amendment doesn't say to stop before there can be a winner" {
   var user = User.returning(day(8))
   screen = user.press("c\r{winning_counts}p\r\r\r{clear}20\r\r\r{clear}{day(8)}")
-  expect screen.contains("Run it for 2 weeks: 2027-03-08 to 2027-03-21")
+  expect screen.contains("Run it for 2 weeks: 2026-12-08 to 2026-12-21")
   expect screen.contains("Each of the 3 pages needs 4,558 visitors, or 13,674 in all.")
 }
 
@@ -278,9 +278,9 @@ test "an alternative that has counts can't be dropped" {
 
 // A user who planned 2026-12-01 to 2026-12-14, and has come back in the new year.
 fn User.after_december(alternatives: Int, traffic: Str = "") -> User {
-  var planner = User.new(Date { year: 2026, month: 12, day: 1 })
+  var planner = User.new(day(1))
   _ = planner.press("\r1000\r30\r10\r{alternatives}\r{traffic}{save}")
-  User.new(Date { year: 2027, month: 1, day: 8 })
+  User.new(january_8)
 }
 
 // Each page's (visitors, installs).
@@ -559,7 +559,7 @@ test "at 80 by 24, each field is seen together with the samples, the weeks and a
 
     if keys == "\r\r" or keys == save {
       refusal = after("Not saved.", screen)
-      expect refusal.contains("allowed is 2027-03-08.") or refusal.contains("on one page.")
+      expect refusal.contains("allowed is 2026-12-08.") or refusal.contains("on one page.")
     }
   }
 }
@@ -896,7 +896,7 @@ test "more new installs than new visitors are cautioned, until they're replaced"
 const rough = "the 95% is rough, and a false winner can be likelier."
 
 test "a small sample is called rough on the form and in the verdict, and is still saved" {
-  var user = User.new(Date { year: 2027, month: 1, day: 8 })
+  var user = User.new(january_8)
   form = user.press("\r1000\r1\r1000\r5\r10\r{clear}2026-12-01")
   for words in ["needs 3,030 visitors", "needs 68.", rough, "Save the plan"] {
     expect form.contains(words)
@@ -982,7 +982,7 @@ test "a window that opened on an empty folder can't replace an experiment that h
 const spring_keys = "Spring\r1000\r30\r10\r2\r\r{clear}2026-12-01"
 
 test "a window that opened on a new folder takes in the plan that another saves" {
-  today = Date { year: 2027, month: 1, day: 8 }
+  today = january_8
   var first = User.new(today), second = User.new(today)
   daily_visitors = each(1000, 2000)
   _ = first.press("\r{daily_visitors}\r30\r10\r2")
@@ -1018,7 +1018,7 @@ test "totals typed since one day aren't saved as since the day that another wind
   _ = counter.press("c\r{winning_counts}")
   var editor = User.new(day(30))
   _ = editor.press(move_first_day(day(8)))
-  expect counter.press("c\r{winning_counts}").contains("totals since 2027-03-08")
+  expect counter.press("c\r{winning_counts}").contains("totals since 2026-12-08")
   expect counter.press(save).contains("Current page's visitors must be")
   expect counter.press(winning_counts).contains("✓ Duration: 22 of 14")
 }
@@ -1034,13 +1034,13 @@ test "renaming a plan doesn't undo the improvement that another window saved" {
 test "whichever fields two windows change, the plan has the last value typed in each" {
   var first = User.returning(day(8))
   if each(true, false) {
-    _ = first.press("c\r{winning_counts}" + amend(5, "2027-03-08"))
+    _ = first.press("c\r{winning_counts}" + amend(5, "2026-12-08"))
   }
 
   var second = User.new(day(8)), expected = PlanForm.filled(first.app.saved().plan())
   (mine, theirs) = (each(0..7), each(0..7))
-  their_text = ["Icons", "900", "25", "5", "3", "40", "2027-03-09"][theirs]
-  my_text = ["Video", "800", "20", "7.5", "4", "60", "2027-03-10"][mine]
+  their_text = ["Icons", "900", "25", "5", "3", "40", "2026-12-09"][theirs]
+  my_text = ["Video", "800", "20", "7.5", "4", "60", "2026-12-10"][mine]
   _ = first.press("p{"\r".repeat(theirs)}{clear}{their_text}{save}")
   _ = second.press("p{"\r".repeat(mine)}{clear}{my_text}{save}{save}")
 
