@@ -1,7 +1,7 @@
 // Checks what the client is told of earlier counts against a plain list of what was entered.
-import ./blocks
 import ./experiment { Experiment }
 import ./plan { Plan }
+import ./reading { words_in }
 import ./samples { counts_through, day, take_back_last, usual_plan }
 import ./summary
 
@@ -78,9 +78,7 @@ fn History.earlier(self) -> List<Entry> {
   kept
 }
 
-fn History.words(self) -> Text {
-  blocks.to_text(summary.results(@experiment)).replace("\n", " ")
-}
+fn History.words(self) -> Text { words_in(summary.results(@experiment)) }
 
 fn Entry.days(self) -> Set<Int> { Set.of(List.filled_by(@through - @from + 1, n => @from + n)) }
 

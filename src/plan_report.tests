@@ -1,3 +1,4 @@
+import ./reading { words_in }
 import ./samples { day, experiment_through, plan_at, second_wins, usual_plan }
 
 test "amendments appear beside the original plan, each with what it changed" {
@@ -52,13 +53,9 @@ test "a plan may outlast the calendar" {
   expect last_day(day(1), 1_000_000_000_000_000) == "after the year 9999"
 }
 
-fn words_of(experiment: Experiment) -> Text {
-  blocks.to_text(section(experiment)).words().list().join(" ")
-}
-
 test "a plan with unequal shares gives both shares and both samples" {
   experiment = Experiment.new(plan_at(2, 50), day(0))
-  expect words_of(experiment).contains(
+  expect words_in(section(experiment)).contains(
     each(
       "Traffic to alternatives 50%",
       "Current page's share 50% Each alternative's share 25%",
@@ -73,7 +70,7 @@ test "a plan with unequal shares gives both shares and both samples" {
 test "an amendment to equal shares is shown beside the unequal ones" {
   var experiment = experiment_through(7, [(6300, 1890), (700, 230)], plan_at(1, 10))
   experiment.change_plan(Plan { ..plan_at(1, 50), start: day(8) }, "", day(8))
-  expect words_of(experiment).contains(
+  expect words_in(section(experiment)).contains(
     each(
       "takes 18,818 visitors on the current page, 3,764 on the alternative, and 3 weeks",
       "Current page's share 90% 50% Each alternative's share 10% 50%",
@@ -95,5 +92,5 @@ test "the largest samples can be amended to the least traffic" {
   var experiment = experiment_through(1, List.filled(hardest.pages(), (0, 0)), hardest)
   slowest = Plan { ..plan_at(99, each(1, 99)), daily_visitors: 1, start: day(2) }
   experiment.change_plan(slowest, "", day(2))
-  expect words_of(experiment).contains("after the year 9999")
+  expect words_in(section(experiment)).contains("after the year 9999")
 }

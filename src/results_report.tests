@@ -1,10 +1,11 @@
 import ./plan { Plan, max_visitors }
+import ./reading { words_in }
 import ./samples { day, experiment_through, plan_at, second_wins, usual_plan }
 
 fn report(experiment: Experiment) -> Text { blocks.to_text(section(experiment)) }
 
 fn final_report(installs: [Int]) -> Text {
-  report(experiment_through(14, installs.map(count => (5000, count)))).replace("\n", " ")
+  words_in(section(experiment_through(14, installs.map(count => (5000, count)))))
 }
 
 test "a finished experiment shows its winner, its checks and its intervals" {

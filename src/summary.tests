@@ -1,6 +1,7 @@
 import time
 import ./counts { Counts, Tally }
 import ./plan { Plan }
+import ./reading { words_in }
 import ./samples {
   counts_through, day, experiment_through, plan_at, second_wins, take_back_last, usual_plan,
 }
@@ -86,7 +87,7 @@ test "every verdict on late counts says how late they are, and nothing else does
   days_to_enter = each(0, 5)
   experiment.record(Counts { ..counts, entered: day(last_day + past + days_to_enter) })
 
-  words = blocks.to_text(results(experiment)).replace("\n", " ")
+  words = words_in(results(experiment))
   is_due = past > 0 and outcome < 4
   expect words.contains("choosing when to stop") == is_due
   expect words.contains("The counts run {past.with_noun("day")} past the last day.") == is_due
@@ -107,7 +108,7 @@ test "every verdict with a small page is called rough, and nothing else is" (few
     (second, each(0, 300)),
   ]))
 
-  words = blocks.to_text(results(experiment)).replace("\n", " ")
+  words = words_in(results(experiment))
   expect words.starts_with("No winner can be declared.") == (last_day == 6)
   is_small = few < 25 or (few == 25 and min(first, second) < 600)
   expect words.contains("the 95% is rough") == (is_small and last_day == 7)

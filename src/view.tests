@@ -4,6 +4,7 @@ import system { FakeDisk }
 import ./counts { Counts }
 import ./plan { Plan }
 import ./plan_form { Field, PlanForm }
+import ./reading { after, failed_checks, number_after, unwrapped, word_after }
 import ./samples { counts_through, day, january_8, second_wins, usual_plan }
 import ./storage
 
@@ -95,11 +96,6 @@ test "the same counts win only once the last day is over" {
   expect user.press("c\r{winning_counts}w").contains("Winner: Alternative 2.")
   expect io.read_text("acme/summary.txt").contains("Winner: Alternative 2.")
   expect storage.load("acme")?.history.size == 3
-}
-
-// The words on one line, without the border or the scroll bar.
-fn unwrapped(screen: Str) -> Text {
-  screen.replace("│", " ").replace("┃", " ").words().list().join(" ")
 }
 
 const endings: List<([Int; 3], Text)> = [
@@ -246,12 +242,6 @@ test "the form for an amendment doesn't say to stop before there can be a winner
   expect screen.contains("Each of the 3 pages needs 4,558 visitors, or 13,674 in all.")
 }
 
-fn after(words: Str, screen: Str) -> Text {
-  unwrapped(screen).cut_text(" {words} ").1 else panic("the screen doesn't say {words}")
-}
-
-fn word_after(words: Str, screen: Str) -> Text { after(words, screen).cut(' ').0 }
-
 test "counts get a verdict just when they reach what the form and the Plan tab asked for" {
   var user = User.returning(day(200))
   if each(true, false) { _ = user.press("c\r9\r1\r9\r1\r9\r1{save}") }
@@ -380,10 +370,6 @@ fn User.results_after(edit self, keys: Str) -> List<Text> {
   [unwrapped(@press(keys + "w")), unwrapped(io.read_text("acme/summary.txt"))]
 }
 
-fn failed_checks(text: Str) -> List<Str> {
-  ["Sample", "Duration", "Traffic split"].filter(name => text.contains("✗ {name}:"))
-}
-
 test "each page is held to its own sample" {
   var user = User.after_december(2, "50")
   (current, first, wins) = each(
@@ -433,7 +419,7 @@ fn User.earliest_day_for(edit self, keys: Str) -> Text {
   expect screen.contains("Not saved. Totals that mix traffic shares can favor the wrong page")
   expect @session.focused_name() == "start" and storage.load("acme") == before
   _ = @press(escape)
-  word_after("The earliest first day allowed is", screen).trim_suffix(".")
+  word_after("The earliest first day allowed is", screen)
 }
 
 test "new shares start after the counts under the old ones, and need both plans' samples" {
@@ -925,11 +911,6 @@ test "the usual plan isn't rough, and nor is its verdict" {
   expect not user.press("p").contains(rough)
   _ = user.press(escape)
   for text in user.results_after(counts_c) { expect not text.contains(rough) }
-}
-
-// The number that follows these words on the screen.
-fn number_after(words: Str, screen: Str) -> Int {
-  word_after(words, screen).trim_suffix(".").replace(",", "").to_int() else panic("it's a number")
 }
 
 type WholeRate = Int where 1 <= it <= 99
