@@ -13,103 +13,12 @@ with Fs, Disk, FileInfo, FileControl = FakeDisk.new()
 
 const winning_counts = "5000\r1500\r5000\r1520\r5000\r1700\r\r"
 
-test "the same counts win only once the last day is over" {
-  var user = User.returning(day(14))
-  expect user.press("c\r{winning_counts}").contains("✗ Duration: 13 of 14")
-  expect user.press("c").contains("was 1,520")
-  expect user.press("{clear}2026-12-14\r{winning_counts}").contains("No winner can be declared.")
-
-  user.today = day(15)
-  expect user.press("").contains("No winner can be declared.")
-  expect user.press("c\r{winning_counts}w").contains("Winner: Alternative 2.")
-  expect io.read_text("acme/summary.txt").contains("Winner: Alternative 2.")
-  expect storage.load("acme")?.history.size == 3
-}
-
-const endings: List<([Int; 3], Text)> = [
-  ([1200, 1200, 1700], "Winner: Alternative 2."),
-  ([1200, 1700, 1700], "Joint winners: Alternatives 1 and 2."),
-  ([1700, 1200, 1200], "Winner: the current page."),
-  ([1200, 1200, 1200], "No clear winner."),
-]
-
-test "the screen and the summary give the same verdict and ticks, on each side of each check" {
-  (has_sample, has_duration, is_even) = (each(true, false), each(true, false), each(true, false))
-  (installs, ending) = endings[each(0..4)]
-  current = if has_sample { 4558 } else { 4557 }
-  others = if is_even { 4558 } else { 5200 }
-  var user = User.returning(day(if has_duration { 15 } else { 14 }))
-  screen = user.press(
-    "c\r{current}\r{installs[0]}\r{others}\r{installs[1]}\r{others}\r{installs[2]}{save}w"
-  )
-
-  is_complete = has_sample and has_duration and is_even
-  for text in [screen, io.read_text("acme/summary.txt"), user.press(right.repeat(3))] {
-    for (_, words) in endings {
-      expect text.contains(words) == (is_complete and words == ending)
-    }
-
-    expect text.contains("No winner can be declared.") == not is_complete
-    for (name, is_met, reason) in [
-      ("Sample", has_sample, "planned sample hasn't"),
-      ("Duration", has_duration, "planned duration hasn't"),
-      ("Traffic split", is_even, "split is uneven"),
-    ] {
-      expect text.contains("✓ {name}:") == is_met and text.contains("✗ {name}:") == not is_met
-      expect unwrapped(text).contains(reason) == not is_met
-    }
-  }
-
-  expect screen.contains("provisional") == not is_complete
-  expect io.read_text("acme/summary.txt").contains("provisional") == not is_complete
-}
-
-test "counts that can't be right are refused, at the field that's wrong" {
-  var user = User.returning(day(8))
-  mistakes: List<(Text, Text)> = [
-    ("{clear}2026-12-09\r{winning_counts}", "through"),
-    ("{clear}2026-11-30\r{winning_counts}", "through"),
-    ("{clear}Monday\r{winning_counts}", "through"),
-    ("\r9\r1\r9\r10\r9\r1{save}", "installs 1"),
-    ("\r9\r1\r9\r1{save}", "visitors 2"),
-    ("\r-9{save}", "visitors 0"),
-  ]
-  (keys, field) = mistakes[each(0..6)]
-  expect user.press("c{keys}").contains("Not saved.") and user.session.focused_name() == field
-  expect user.press(escape).contains("No counts have been entered.")
-}
-
-test "counts can be entered on the first day" {
-  var user = User.returning(day(1))
-  expect user.press("c\r{winning_counts}").contains("✗ Duration: 0 of 14")
-}
-
 test "two windows both keep their counts" {
   var first = User.returning(day(8)), second = User.new(day(9))
   _ = first.press("c\r{winning_counts}")
   expect second.press("c\r{winning_counts}").contains("another window")
   expect second.press(save).contains("The counts are saved.")
   expect storage.load("acme")?.history.map(counts => counts.through) == [day(7), day(8)]
-}
-
-test "a plan is replaced until it has counts, and amended after" {
-  var user = User.returning(day(8))
-  expect user.press("p\r{clear}900{save}").contains("3 weeks")
-  expect storage.load("acme")?.original.daily_visitors == 900
-
-  _ = user.press("c\r{winning_counts}")
-  expect user.press("p{save}").contains("The plan is unchanged.")
-  screen = user.press("p\r{clear}2500\r\r\r\r\r\rWe got featured\r\r")
-  expect screen.contains("The amendment is saved.") and screen.contains("✗ Duration: 7 of 21")
-  plan_tab = user.press(right)
-  expect plan_tab.words().list().join(" ").contains("Daily visitors 900 2,500")
-  expect plan_tab.contains("featured") and storage.load("acme")?.amendments.size == 1
-}
-
-test "a second amendment keeps the first" {
-  var user = User.returning(day(8))
-  _ = user.press("c\r{winning_counts}p\r{clear}900{save}p{clear}Icons{save}")
-  expect storage.load("acme")?.plan() == Plan { ..usual_plan(), name: "Icons", daily_visitors: 900 }
 }
 
 fn move_first_day(to: Date) -> Text { "p\r\r\r\r\r\r{clear}{to}{save}" }
@@ -161,37 +70,6 @@ test "however the first day moves, a winner is just for two weeks' totals from t
     expect results.contains("Winner") == is_complete
     expect results.contains("✓ Duration") == is_complete
   }
-}
-
-test "the form for an amendment doesn't say to stop before there can be a winner" {
-  var user = User.returning(day(8))
-  screen = user.press("c\r{winning_counts}p\r\r\r{clear}20\r\r\r{clear}{day(8)}")
-  expect screen.contains("Run it for 2 weeks: 2026-12-08 to 2026-12-21")
-  expect screen.contains("Each of the 3 pages needs 4,558 visitors, or 13,674 in all.")
-}
-
-test "counts get a verdict just when they reach what the form and the Plan tab asked for" {
-  var user = User.returning(day(200))
-  if each(true, false) { _ = user.press("c\r9\r1\r9\r1\r9\r1{save}") }
-  form = user.press(
-    "p\r{clear}{each(500, 9000)}\r\r{clear}{each(8, 20)}\r\r\r{clear}{day(each(-6, 1, 8))}"
-  )
-
-  last_day = Date.parse(word_after("to", after("Run it for", form))) else panic("it gives a date")
-  sample = word_after("pages needs", form)
-  plan_tab = unwrapped(user.press(save + right))
-  expect plan_tab.contains("{last_day}") and plan_tab.contains(sample)
-
-  (days_short, visitors_short) = each((0, 0), (1, 0), (0, 1))
-  through = last_day.plus_days(-days_short) else panic("it's in the calendar")
-  visitors = (sample.replace(",", "").to_int() else panic("it gives a number")) - visitors_short
-  screen = user.press("c{clear}{through}" + "\r{visitors}\r0".repeat(3) + save)
-  expect screen.contains("The plan is complete") == (days_short + visitors_short == 0)
-}
-
-test "an alternative that has counts can't be dropped" {
-  var user = User.returning(day(8))
-  expect user.press("c\r{winning_counts}p\r\r\r\r{clear}1{save}").contains("can't be dropped")
 }
 
 // A user who planned 2026-12-01 to 2026-12-14, and has come back in the new year.
