@@ -23,55 +23,6 @@ test "two windows both keep their counts" {
 
 fn move_first_day(to: Date) -> Text { "p\r\r\r\r\r\r{clear}{to}{save}" }
 
-test "one day's counts don't win when the first day is moved back" {
-  var user = User.returning(day(15))
-  _ = user.press("c\r9\r1\r9\r1\r9\r1{save}" + move_first_day(day(14)))
-  expect user.press("c").contains("totals since 2026-12-14")
-  expect user.press("\r{winning_counts}").contains("✗ Duration: 1 of 14")
-  screen = user.press(move_first_day(day(1)))
-  expect screen.contains("No winner can be declared.") and screen.contains("✗ Duration")
-}
-
-test "an earlier first day doesn't let visitors from before the plan fill its sample" {
-  var user = User.returning(day(15))
-  _ = user.press("c\r9\r1\r9\r1\r9\r1{save}" + move_first_day(day(-20)))
-  expect user.press("c").contains("totals since 2026-12-01")
-}
-
-type Week = Int where -1 <= it <= 4
-type Step = start_after(Week) | count_through(Week)
-
-test "however the first day moves, a winner is just for two weeks' totals from the later one" (
-  steps: [Step; 6],
-) {
-  var user = User.returning(day(40))
-  _ = user.press("c{clear}{day(7)}\r{winning_counts}")
-  var first_day = 1, counted_from = 1, counted_through = 7
-  for step in steps {
-    match step {
-      :start_after(week) => {
-        _ = user.press(move_first_day(day(7 * week + 1)))
-        first_day = max(1, 7 * week + 1)
-      }
-      :count_through(week) => {
-        expect user.press("c").contains("totals since {day(first_day)}")
-        screen = user.press("{clear}{day(7 * week)}\r{winning_counts}")
-        if 7 * week < first_day {
-          expect screen.contains("Not saved.")
-          _ = user.press(escape)
-        } else {
-          (counted_from, counted_through) = (first_day, 7 * week)
-        }
-      }
-    }
-
-    is_complete = counted_from == first_day and counted_through - counted_from + 1 >= 14
-    results = user.press("")
-    expect results.contains("Winner") == is_complete
-    expect results.contains("✓ Duration") == is_complete
-  }
-}
-
 // A user who planned 2026-12-01 to 2026-12-14, and has come back in the new year.
 fn User.after_december(alternatives: Int, traffic: Str = "") -> User {
   var planner = User.new(day(1))
@@ -87,76 +38,6 @@ fn enter_counts(through: Str, pages: [(Int, Int)]) -> Text {
 
 fn amend(alternatives: Int, first_day: Str, traffic: Str = "") -> Text {
   "p\r\r\r\r{clear}{alternatives}\r{clear}{traffic}\r{clear}{first_day}{save}"
-}
-
-fn User.with_13_days_of_one_alternative() -> User {
-  var user = User.after_december(1)
-  _ = user.press(enter_counts("2026-12-13", [(4800, 1440), (4800, 1460)]))
-  user
-}
-
-test "an alternative can't be added to days that were counted without it" {
-  var user = User.with_13_days_of_one_alternative()
-  before = storage.load("acme")
-  screen = unwrapped(user.press(amend(2, each("2026-12-01", "2026-12-13"))))
-  expect screen.contains("Not saved. An added alternative must run for the whole duration")
-  expect screen.contains("The earliest first day allowed is 2026-12-14.")
-  expect user.session.focused_name() == "start" and storage.load("acme") == before
-}
-
-test "an added alternative wins only after its own two weeks, which can't be moved back" {
-  var user = User.with_13_days_of_one_alternative()
-  expect user.press(amend(2, "2026-12-14")).contains("The amendment is saved.")
-  expect unwrapped(user.press(right))
-    .contains("4,558 visitors on each of 3 pages, and 2 weeks (2026-12-14 to 2026-12-27)")
-  expect user.press(amend(2, "2026-12-13")).contains("Not saved.")
-  _ = user.press(escape)
-
-  early = user.press(enter_counts("2026-12-26", second_wins))
-  expect early.contains("No winner can be declared.") and early.contains("✗ Duration: 13 of 14")
-  expect user.press(enter_counts("2026-12-27", second_wins)).contains("Winner: Alternative 2.")
-  expect user.press(amend(2, "2026-12-13")).contains("Not saved.")
-}
-
-test "taking out an alternative that has no counts frees the first day" {
-  var user = User.with_13_days_of_one_alternative()
-  screen = user.press(amend(2, "2026-12-14") + amend(1, "2026-12-01"))
-  expect screen.contains("✗ Duration: 13 of 14") and screen.contains("The plan has 2 amendments")
-}
-
-type FewAlternatives = Int where 1 <= it <= 4
-type EarlyDay = Int where 0 <= it <= 5
-type Change = replan(FewAlternatives, EarlyDay) | count(EarlyDay)
-
-test "a plan is accepted just when it keeps each counted page, and starts after what each missed" (
-  changes: [Change; 8],
-) {
-  var user = User.returning(day(20))
-  var planned = 2, counted = 0, original_start = 1, first_day = 1
-  var missed_through = Map<Int, Int>()
-  for change in changes {
-    match change {
-      :replan(alternatives, start) => {
-        is_allowed = alternatives >= counted
-          and missed_through.all((page, last_day) => page > alternatives or last_day < start)
-        screen = user.press(amend(alternatives, "{day(start)}"))
-        expect screen.contains("Not saved.") == not is_allowed
-        if is_allowed {
-          if counted == 0 { original_start = start }
-          (planned, first_day) = (alternatives, max(original_start, start))
-        } else {
-          _ = user.press(escape)
-        }
-      }
-      :count(wanted) => {
-        last_day = max(wanted, first_day)
-        screen = user.press(enter_counts("{day(last_day)}", List.filled(planned + 1, (9, 1))))
-        expect screen.contains("The counts are saved.")
-        counted = planned
-        for page in planned + 1..=4 { missed_through[page] = last_day }
-      }
-    }
-  }
 }
 
 test "with unequal shares, the form gives both shares and both samples as they're typed" {

@@ -81,6 +81,13 @@ pub fn User.returning(today: Date = january_8, changes: [(Field, Text)] = []) ->
   User.new(today)
 }
 
+// The plan had one alternative, and it has been counted through day 13.
+pub fn User.with_13_days_of_one_alternative() -> User {
+  var user = User.returning(changes: [(:alternatives, "1")])
+  _ = user.press(enter_counts([(4800, 1440), (4800, 1460)], "2026-12-13"))
+  user
+}
+
 // Returns the text on the screen after these keys.
 pub fn User.press(edit self, keys: Str) -> Text {
   @session.send_keys(keys)
