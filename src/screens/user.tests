@@ -6,6 +6,7 @@ import extra/term_ui as ui
 import ../app { App }
 import ../experiment { Experiment }
 import ../plan_form { Field }
+import ../reading { unwrapped }
 import ../samples { day, january_8 }
 import ../storage
 import ../view
@@ -88,6 +89,13 @@ pub fn User.with_13_days_of_one_alternative() -> User {
   user
 }
 
+// The plan had one alternative with 10% of the traffic, and it has been counted through day 7.
+pub fn User.with_a_week_at_10() -> User {
+  var user = User.returning(changes: [(:alternatives, "1"), (:traffic, "10")])
+  _ = user.press(enter_counts([(6300, 1890), (700, 230)], "2026-12-07"))
+  user
+}
+
 // Returns the text on the screen after these keys.
 pub fn User.press(edit self, keys: Str) -> Text {
   @session.send_keys(keys)
@@ -96,6 +104,12 @@ pub fn User.press(edit self, keys: Str) -> Text {
   })
 
   frame.text()
+}
+
+// All the words on the Results tab after these keys, and then those in the summary.
+pub fn User.results_after(edit self, keys: Str) -> List<Text> {
+  @session.resize((80, 40))
+  [unwrapped(@press(keys + "w")), unwrapped(written_summary())]
 }
 
 pub fn saved_experiment() -> Experiment { storage.load("acme") else panic("no plan is saved") }
