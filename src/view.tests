@@ -155,28 +155,11 @@ test "the caution starts on the day after the last" {
 const counts_a: Text = enter_counts("2026-12-07", [(2300, 690), (2300, 700), (2300, 760)])
 const counts_b: Text = enter_counts("2026-12-14", [(5000, 1500), (5000, 1520), (5000, 1070)])
 const counts_c: Text = enter_counts("2026-12-14", second_wins)
-const counts_d: Text = enter_counts("2026-12-21", [(7000, 2100), (7000, 2130), (70_000, 2380)])
 
 fn User.having_entered(keys: Str) -> User {
   var user = User.after_december(2)
   _ = user.press(keys)
   user
-}
-
-fn User.counts_tab(edit self) -> Text {
-  screen = @press(right + right)
-  _ = @press(left + left)
-  screen
-}
-
-test "u asks about the last counts, and n or Esc changes nothing" {
-  var user = User.having_entered(counts_a + counts_b + "w")
-  (results, files) = (user.press(up), copy Fs.files)
-  expect results.contains("No clear winner.")
-  expect user.press("u").contains("Take back the counts through 2026-12-14?")
-  expect user.press("cpwqu\r{right}").contains("Take back the counts through 2026-12-14?")
-  expect user.press(each("n", escape)) == results
-  expect user.press("y") == results and Fs.files == files and not user.session.has_quit()
 }
 
 test "all of the results page's keys are listed at 80 columns" {
@@ -186,83 +169,9 @@ test "all of the results page's keys are listed at 80 columns" {
   expect keys.contains(" plan") and keys.contains("w write summary") and keys.contains("q quit")
 }
 
-fn expect_only_a(screen: Str) {
-  expect screen.contains("No winner can be declared.")
-  expect screen.contains("2,300 of 4,558 visitors") and screen.contains("7 of 14 full days")
-}
-
-test "once counts are taken back, the results and the hints go by those before them" {
-  var user = User.having_entered(counts_a + counts_b)
-  screen = user.press("uy")
-  expect_only_a(screen)
-  expect screen.contains("The counts through 2026-12-14 are taken back.")
-  expect not user.press(up).contains("taken back")
-  expect unwrapped(user.press("c")).contains("Alternative 2 was 2,300 was 760")
-}
-
 fn expect_c_wins(text: Str) {
   expect text.contains("Winner: Alternative 2.")
   expect unwrapped(text).contains("+4.00 +1.91 to +6.09")
-}
-
-test "counts that replace a slip aren't a correction, and the client never sees the slip" {
-  var user = User.having_entered(counts_a + counts_b + "uy" + counts_c)
-  if each(false, true) { user = User.new(user.today) }
-  (results, counts_tab) = (user.press("w"), user.counts_tab())
-  written = io.read_text("acme/summary.txt")
-  for text in [results, written] { expect_c_wins(text) }
-  for text in [results, counts_tab, written] {
-    expect not text.contains("correct") and not text.contains("1,070")
-  }
-
-  for text in [counts_tab, written] {
-    expect text.contains("1 set was taken back") and text.count("Through ") == 2
-    expect unwrapped(text).contains("5,000 1,700 Through 2026-12-07")
-  }
-}
-
-test "taking back a correction removes its caution, and u again takes back the counts before" {
-  var user = User.having_entered(counts_a + counts_b + counts_c)
-  expect user.press("").contains("were corrected") and user.counts_tab().contains("as a correction")
-  screen = user.press("uy")
-  expect screen.contains("No clear winner.") and not screen.contains("correct")
-
-  expect_only_a(user.press("uy"))
-  counts_tab = user.counts_tab()
-  expect counts_tab.count("Through ") == 1 and counts_tab.contains("Through 2026-12-07")
-  expect counts_tab.contains("2 sets were taken back")
-}
-
-test "taking back later counts restores the winner, without their caution or their shares" {
-  var user = User.having_entered(counts_a + counts_c)
-  for text in user.results_after(counts_d) {
-    expect failed_checks(text) == ["Traffic split"] and text.contains("Planned share")
-    expect text.contains("The counts through 2026-12-14 had already completed")
-  }
-
-  expect user.press("u").contains("Take back the counts through 2026-12-21?")
-  for text in user.results_after("y") {
-    expect_c_wins(text)
-    expect not text.contains("already completed") and not text.contains("Planned share")
-  }
-}
-
-test "taking counts back sets the summary aside" {
-  var user = User.having_entered(counts_a + counts_b + "w")
-  sent = io.read_text("acme/summary.txt")
-  expect user.press("uy").contains("The old summary is now summary-superseded-1.txt.")
-  expect io.read_text("acme/summary-superseded-1.txt") == sent and not io.exists("acme/summary.txt")
-}
-
-test "u says so if there are no counts to take back" {
-  has_taken_back = each(false, true)
-  var user = User.having_entered(if has_taken_back { counts_a + "uyw" } else { "w" })
-  files = copy Fs.files
-  expect user.press("u").contains("There are no counts to take back.")
-  expect user.press("y").contains("No counts have been entered.") and Fs.files == files
-  for text in [user.counts_tab(), io.read_text("acme/summary.txt")] {
-    expect text.contains("taken back") == has_taken_back
-  }
 }
 
 test "y doesn't take back counts that another window entered after the question" {
@@ -285,41 +194,6 @@ test "two windows that are asked about the same counts take back only those" {
   before = storage.load("acme")
   _ = first.press("yy")
   expect storage.load("acme") == before and first.app.experiment == before
-}
-
-test "wherever taking back fails, trying again takes back only the same counts" {
-  var user = User.having_entered(counts_a + counts_b + "w")
-  Fs.failing_changes = [each(0..12)]
-  screen = user.press("uy")
-  Fs.failing_changes = []
-  if screen.contains("Not saved") {
-    expect user.press("u").contains("Take back the counts through 2026-12-14?")
-    _ = user.press("y")
-  }
-
-  expect storage.load("acme")?.history.map(counts => counts.stands) == [true, false]
-}
-
-test "with every count taken back, the plan is still amended, and can't be fitted to them" {
-  var user = User.having_entered(counts_b + "uy")
-  before = storage.load("acme")
-  screen = unwrapped(user.press(each(amend(3, "2026-12-01"), amend(2, "2026-12-01", "50"))))
-  expect screen.contains("Amend the plan") and storage.load("acme") == before
-  expect screen.contains("allowed is 2026-12-15. Counts that were taken back apply too.")
-  for words in ["First day", "Run it for", "needs"] { expect screen.contains(words) }
-
-  _ = user.press(escape)
-  expect user.press("p\r\r\r{clear}20{save}").contains("The amendment is saved.")
-  expect user.press(enter_counts("2026-12-14", [(2300, 690); 3])).contains("2,300 of 4,558")
-}
-
-test "a refusal to take counts back says which first day would allow it" {
-  var user = User.having_entered(counts_b + counts_a + amend(3, "2026-12-08") + "w")
-  files = copy Fs.files
-  screen = unwrapped(user.press("uy"))
-  expect screen.contains("Not taken back") and Fs.files == files
-  expect screen.contains("Amend the first day to 2026-12-15 or later")
-  expect user.press(amend(3, "2026-12-15") + "uy").contains("2026-12-07 are taken back.")
 }
 
 // Every page has a rate of 20% in the first week, and 40% in the second.

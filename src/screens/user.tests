@@ -7,7 +7,7 @@ import ../app { App }
 import ../experiment { Experiment }
 import ../plan_form { Field }
 import ../reading { unwrapped }
-import ../samples { day, january_8 }
+import ../samples { day, january_8, second_wins }
 import ../storage
 import ../view
 
@@ -68,6 +68,19 @@ pub fn enter_counts(pages: [(Int, Int)], through: Str? = none) -> Text {
   "c" + fill_counts(pages, through) + save
 }
 
+// Counts for the usual plan. The slip is the winning fortnight with 1,070 typed for 1,700.
+pub const enter_first_week: Text =
+  enter_counts([(2300, 690), (2300, 700), (2300, 760)], "2026-12-07")
+
+pub const enter_winning_fortnight: Text = enter_counts(second_wins, "2026-12-14")
+pub const enter_slip: Text = enter_counts([(5000, 1500), (5000, 1520), (5000, 1070)], "2026-12-14")
+
+// The text has the verdict and the difference that the winning fortnight gives.
+pub fn expect_fortnight_wins(text: Str) {
+  expect text.contains("Winner: Alternative 2.")
+  expect unwrapped(text).contains("+4.00 +1.91 to +6.09")
+}
+
 // One window on the folder "acme".
 pub data User { app: App, session: ui.Session, today: Date }
 
@@ -80,6 +93,13 @@ pub fn User.returning(today: Date = january_8, changes: [(Field, Text)] = []) ->
   var planner = User.new(day(1))
   _ = planner.press(fill_plan(usual_values + changes) + save)
   User.new(today)
+}
+
+// A returning user who has pressed these keys.
+pub fn User.after(keys: Str) -> User {
+  var user = User.returning()
+  _ = user.press(keys)
+  user
 }
 
 // The plan had one alternative, and it has been counted through day 13.
