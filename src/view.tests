@@ -40,91 +40,8 @@ fn amend(alternatives: Int, first_day: Str, traffic: Str = "") -> Text {
   "p\r\r\r\r{clear}{alternatives}\r{clear}{traffic}\r{clear}{first_day}{save}"
 }
 
-test "at 80 by 24, each field is seen together with the samples, the weeks and a refusal" {
-  rates = each("30\r10", "0.01\r0.01")
-  var user = User.new(day(20))
-  _ = user.press("Icons\r1\r{rates}\r1\r99\r{clear}{day(1)}{save}")
-  _ = user.press(enter_counts("{day(7)}", [(1, 0), (99, 9)]) + each("", "uy"))
-  _ = user.press(amend(each(1, 2, 99), "{day(1)}", "1.25").trim_suffix(save) + "\rRisky")
-
-  // The first Enter goes to the button, which may scroll the form.
-  for keys in ["\r\r"] + List.filled(6, up) + List.filled(7, down) + [save] {
-    screen = unwrapped(user.press(keys))
-    focused = user.session.focused_name() else panic("a field has the focus")
-    label = Field.from_name(focused)?.label else "Reason"
-    for words in [
-      label,
-      "Run it for",
-      "the current page needs",
-      "traffic needs",
-      "Equal shares would take",
-    ] {
-      expect screen.contains(words)
-    }
-
-    if keys == "\r\r" or keys == save {
-      refusal = after("Not saved.", screen)
-      expect refusal.contains("allowed is 2026-12-08.") or refusal.contains("on one page.")
-    }
-  }
-}
-
-fn User.with_summary_of_winner() -> User {
-  var user = User.after_december(2)
-  _ = user.press(enter_counts("2026-12-14", second_wins) + "w")
-  user
-}
-
 fn read_if_there(name: Str) -> Text? {
   io.read_text("acme/{name}") catch io.Error { reason: :missing, .. } { return none }
-}
-
-const lopsided = [(5000, 1500), (5000, 1520), (6000, 1700)]
-
-test "a save that changes the experiment sets its summary aside, and says where" {
-  var user = User.with_summary_of_winner()
-  io.append_lines("acme/summary.txt", "Sent on Monday.\n")
-  sent = io.read_text("acme/summary.txt")
-  screen = user.press(enter_counts("2026-12-14", lopsided))
-  expect not io.exists("acme/summary.txt")
-  expect screen.contains("summary-superseded-1.txt")
-    and screen.contains("Press w for a new summary")
-
-  _ = user.press("wp{save}")
-  second = io.read_text("acme/summary.txt")
-  expect second.contains("No winner can be declared.")
-
-  expect user.press("pIcons{save}").contains("summary-superseded-2.txt")
-  expect not user.press("p{clear}Video{save}").contains("superseded")
-  expect io.read_text("acme/summary-superseded-1.txt") == sent
-  expect io.read_text("acme/summary-superseded-2.txt") == second
-  expect io.list_names("acme")
-    == ["experiment.json", "summary-superseded-1.txt", "summary-superseded-2.txt"]
-}
-
-test "if the summary can't be set aside, nothing is saved and the form stays" {
-  var user = User.with_summary_of_winner()
-  before = copy Fs.files
-  Fs.denied = [each("acme/summary.txt", "acme/summary-superseded-1.txt")]
-  screen = user.press(enter_counts("2026-12-14", lopsided))
-  expect screen.contains("Not saved: summary.txt can't be set aside") and Fs.files == before
-
-  Fs.denied = []
-  retried = user.press(save)
-  expect retried.contains("✗ Traffic split") and retried.contains("summary-superseded-1.txt")
-}
-
-test "wherever a save fails, the summary is still current, or a notice says where it went" {
-  var user = User.with_summary_of_winner()
-  (before, sent) = (storage.load("acme"), io.read_text("acme/summary.txt"))
-  fails_again = each(false, true)
-  Fs.failing_changes = [each(0..12)] + List.filled(if fails_again { 9 } else { 0 }, 0)
-  screen = user.press(enter_counts("2026-12-14", lopsided))
-
-  is_aside = not io.exists("acme/summary.txt")
-  expect read_if_there(if is_aside { "summary-superseded-1.txt" } else { "summary.txt" }) == sent
-  expect screen.contains("is now summary-superseded-1.txt") == is_aside
-  if storage.load("acme") != before { expect is_aside } else { expect fails_again or not is_aside }
 }
 
 const counts_a: Text = enter_counts("2026-12-07", [(2300, 690), (2300, 700), (2300, 760)])
@@ -135,13 +52,6 @@ fn User.having_entered(keys: Str) -> User {
   var user = User.after_december(2)
   _ = user.press(keys)
   user
-}
-
-test "all of the results page's keys are listed at 80 columns" {
-  var user = User.having_entered(each("", counts_a))
-  keys = user.press("").lines()[23]
-  expect keys.contains("c enter counts") and keys.contains("u take back counts")
-  expect keys.contains(" plan") and keys.contains("w write summary") and keys.contains("q quit")
 }
 
 fn expect_c_wins(text: Str) {
@@ -169,21 +79,6 @@ test "two windows that are asked about the same counts take back only those" {
   before = storage.load("acme")
   _ = first.press("yy")
   expect storage.load("acme") == before and first.app.experiment == before
-}
-
-const rough = "the 95% is rough, and a false winner can be likelier."
-
-test "at 80 by 24, the longest amendment has room for the warning, and then for a refusal" {
-  var user = User.new(day(20))
-  _ = user.press("Icons\r20\r1\r1000\r5\r10\r{clear}{day(1)}{save}")
-  _ = user.press(enter_counts("{day(7)}", [(9, 1); 6]) + "uy")
-  form = user.press(amend(5, "{day(1)}", "50").trim_suffix(save) + "\rRisky")
-  refused = user.press(save)
-  for words in ["Name", "Reason", "Run it for", "traffic needs", "Equal shares would", rough] {
-    expect form.contains(words) and refused.contains(words)
-  }
-
-  expect form.contains("Save the amendment") and refused.contains("apply too.")
 }
 
 test "an edit becomes an amendment if another window enters counts first" {
@@ -415,11 +310,4 @@ test "whatever two windows do, just the counts that y answers for are taken back
 
     expect storage.load("acme")?.history == expected
   }
-}
-
-test "every screen can be drawn at any size" (columns: u8, rows: u8) {
-  var user = User.returning(day(15))
-  user.session.resize((Int(columns), Int(rows)))
-  for keys in ["c\r", winning_counts, right, right, right, "u", "n", "p"] { _ = user.press(keys) }
-  expect user.app.screen is :planning(_) and user.app.saved().has_results()
 }

@@ -135,3 +135,7 @@ pub fn User.results_after(edit self, keys: Str) -> List<Text> {
 pub fn saved_experiment() -> Experiment { storage.load("acme") else panic("no plan is saved") }
 
 pub fn written_summary() -> Text { io.read_text("acme/summary.txt") }
+
+pub fn read_if_there(name: Str) -> Text? {
+  io.read_text("acme/{name}") catch io.Error { reason: :missing, .. } { return none }
+}
