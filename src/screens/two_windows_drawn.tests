@@ -1,29 +1,22 @@
-// These type into the whole view, with a fake disk and no terminal.
-import io
+// Two windows on one folder, each taking steps that are drawn at random.
 import system { FakeDisk }
-import ./counts { Counts }
-import ./plan_form { Field, PlanForm }
-import ./samples { counts_through, day, january_8, second_wins, usual_plan }
-import ./screens/user { User, clear, down, escape, left, right, save, up }
-import ./storage
+import ../counts { Counts }
+import ../plan_form { Field, PlanForm }
+import ../samples { counts_through, day, second_wins }
+import ../storage
+import ../summary
+import ./user {
+  User, change_plan, enter, enter_counts, escape, fill_counts, fill_plan, read_if_there, right,
+  save, saved_experiment, up,
+}
 
 with Fs, Disk, FileInfo, FileControl = FakeDisk.new()
 
-// Each page's (visitors, installs).
-fn enter_counts(through: Str, pages: [(Int, Int)]) -> Text {
-  rows = pages.map(((visitors, installs)) => "\r{visitors}\r{installs}")
-  "c{clear}{through}{rows.join("")}{save}"
-}
-
-fn read_if_there(name: Str) -> Text? {
-  io.read_text("acme/{name}") catch io.Error { reason: :missing, .. } { return none }
-}
-
 // Types a value that no other `number` gives, and returns it. It opens the form if need be.
-fn User.type_into(edit self, field: Field, number: Int) -> Text {
+fn User.type_new_value(edit self, field: Field, number: Int) -> Text {
   if @app.screen is :results { _ = @press("p") }
   value: Text = if field == :start { "{day(100 + number)}" } else { "{number + 1}" }
-  _ = @press(up.repeat(7) + down.repeat(Int(field)) + clear + value)
+  _ = @press(fill_plan([(field, value)]))
   value
 }
 
@@ -41,7 +34,7 @@ test "however two windows began, a save changes just the fields that its window 
   for window in 0..2 {
     for field in [Field.daily_visitors, :install_rate, :improvement, :alternatives] {
       if users[window].app.experiment is none {
-        edited[window][field] = users[window].type_into(field, 20 + window)
+        edited[window][field] = users[window].type_new_value(field, 20 + window)
       }
     }
   }
@@ -51,7 +44,7 @@ test "however two windows began, a save changes just the fields that its window 
     edit user = users[number % 2]
     edit typed = edited[number % 2]
     user.today = day(3 + number)
-    if turn.retyped is some(field) { typed[field] = user.type_into(field, number + 2) }
+    if turn.retyped is some(field) { typed[field] = user.type_new_value(field, number + 2) }
     for _ in 0..turn.saves {
       var expected = saved_fields()
       if not user.press(save).contains("Not saved") {
@@ -67,38 +60,50 @@ test "however two windows began, a save changes just the fields that its window 
   }
 }
 
-table Action | keys: Str {
-  counts     | "c\r5000\r1500\r5000\r1520\r5000\r1700"
-  plan       | "p"
-  write      | "w"
-  next       | "\r"
-  back       | "\x1b[A"
-  tab        | "\x1b[C"
-  digit      | "3"
-  erase      | "\x7f"
-  submit     | "\x13"
-  cancel     | "\x1b"
+// These are pressed on whichever screen is open, even one that they make no sense on.
+type Keystrokes = counts | plan | write | next | back | tab | digit | erase | submit | cancel
+
+fn Keystrokes.keys(self) -> Text {
+  match self {
+    :counts => "c" + fill_counts(second_wins)
+    :plan => "p"
+    :write => "w"
+    :next => enter
+    :back => up
+    :tab => right
+    :digit => "3"
+    :erase => "\x7f"
+    :submit => save
+    :cancel => escape
+  }
 }
 
-test "whatever two windows do, nothing saved is lost or rewritten" (steps: [(Bool, Action); 30]) {
+test "whatever two windows do, nothing saved is lost or rewritten" (
+  steps: [(Bool, Keystrokes); 30],
+) {
   var users = [User.returning(day(8)), User.new(day(9))]
-  for (is_second, action) in steps {
-    before = storage.load("acme") else panic("it was saved")
-    _ = users[Int(is_second)].press(action.keys)
-    after = storage.load("acme") else panic("it was saved")
+  for (is_second, pressed) in steps {
+    before = saved_experiment()
+    _ = users[Int(is_second)].press(pressed.keys())
+    after = saved_experiment()
     expect after.history.first_items(before.history.size) == before.history
     expect after.amendments.first_items(before.amendments.size) == before.amendments
     expect not before.has_results() or after.original == before.original
   }
 }
 
-table Task | keys: Str {
-  write    | "w"
-  count    | "c\r5000\r1500\r5000\r1520\r5000\r1700\x13"
-  rename   | "p!\x13"
-  resave   | "p\x13"
-  mistype  | "p\r!\x13"
-  retract  | "uy"
+// Each is a whole job, which starts from the results page.
+type Task = write | count | rename | resave | mistype | retract
+
+fn Task.keys(self) -> Text {
+  match self {
+    :write => "w"
+    :count => enter_counts(second_wins)
+    :rename => "p!" + save  // It adds to the name, so that each time is a change.
+    :resave => change_plan([])
+    :mistype => change_plan([(:daily_visitors, "1000!")])
+    :retract => "uy"
+  }
 }
 
 test "whatever two windows save, summary.txt is current or gone, and each old one is kept" (
@@ -106,12 +111,12 @@ test "whatever two windows save, summary.txt is current or gone, and each old on
 ) {
   var users = [User.returning(day(15)), User.new(day(16))], superseded = List<Text>()
   for (is_second, task) in steps {
-    (before, old_summary) = (storage.load("acme"), read_if_there("summary.txt"))
+    (before, old_summary) = (saved_experiment(), read_if_there("summary.txt"))
     edit user = users[Int(is_second)]
-    screen = user.press(task.keys)
+    screen = user.press(task.keys())
     _ = user.press(escape)
 
-    saved = storage.load("acme") else panic("it was saved")
+    saved = saved_experiment()
     new_summary = read_if_there("summary.txt")
     expect new_summary is none or new_summary == summary.to_text(saved)
     if old_summary is some(text) {
@@ -138,11 +143,11 @@ test "whatever two windows do, just the counts that y answers for are taken back
   for number, (is_second, move) in steps {
     edit user = users[Int(is_second)]
     question = user.press("")
-    var expected = (storage.load("acme") else panic("it was saved")).history
+    var expected = saved_experiment().history
 
     // Each set has its own day, so the question names just one.
     screen = user.press(match move {
-      :enter => "n" + enter_counts("{day(number + 1)}", second_wins) + save
+      :enter => "n" + enter_counts(second_wins, "{day(number + 1)}") + save
       :ask => "u"
       :agree => "y"
       :decline => "n"
@@ -157,6 +162,6 @@ test "whatever two windows do, just the counts that y answers for are taken back
       if is_asked and move == :agree and not screen.contains("Not saved") { counts.stands = false }
     }
 
-    expect storage.load("acme")?.history == expected
+    expect saved_experiment().history == expected
   }
 }
