@@ -61,3 +61,10 @@ test "it doesn't start on a file that isn't an experiment" {
   io.save("acme/experiment.json", "to do")
   expect main() == 1 and Log.lines.any(line => line.contains("can't read experiment.json"))
 }
+
+test "it needs just one folder" {
+  (arguments, complaint) = each((List<Text>(), "too few"), (["acme", "beta"], "too many"))
+  Env.arguments = arguments
+  expect main() == 2
+  expect Log.lines.any(line => line.contains("{complaint} arguments") and line.contains("FOLDER"))
+}

@@ -68,3 +68,18 @@ test "counts get a verdict just when they reach what the form and the Plan tab a
   screen = user.press(enter_counts([(sample - visitors_short, 0); 3], "{through}"))
   expect screen.contains("The plan is complete") == (days_short + visitors_short == 0)
 }
+
+test "an easier amendment keeps the original samples, and says that they give a better chance" {
+  (traffic, samples, chance) = each(
+    ("", "Each of the 3 pages needs 4,558 visitors", "more than an 80% chance"),
+    (
+      "50",
+      "needs 6,837 visitors. With 25%, each of the 2 alternatives needs 3,419.",
+      "roughly an 80% chance or more",
+    ),
+  )
+  var user = User.returning(changes: [(:traffic, traffic)])
+  _ = user.press(enter_counts([(9, 1); 3]))
+  form = unwrapped(user.press("p" + fill_plan([(:improvement, "20")])))
+  expect form.contains(samples) and form.contains("{chance} of finding a rise from 30% to 36%")
+}

@@ -174,3 +174,55 @@ test "the caution starts on the day after the last" {
     expect screen.contains("No clear winner.") and screen.contains("run 1 day past the last day.")
   }
 }
+
+test "all eight cautions come in one paragraph, in a fixed order" {
+  var user = User.new()
+  _ = user.press(fill_plan([
+    (:daily_visitors, "1000"),
+    (:install_rate, "10"),
+    (:improvement, "234"),
+    (:alternatives, "1"),
+    (:start, "2026-12-01"),
+  ]))
+  expect unwrapped(user.press(save)).contains("49 visitors on each of 2 pages, and 1 week")
+  _ = user.press(enter_counts([(60, 6), (10, 1)], "2026-12-03"))
+  _ = user.press(enter_counts([(70, 5), (70, 6)], "2026-12-07"))
+  _ = user.press(change_plan([(:daily_visitors, "2,000")]))
+
+  all_eight = unwrapped("""
+    The plan was saved on 2027-01-08, after the experiment had begun.
+    The plan has 1 amendment, made after results were entered. The results are held to both the
+    original and the amended plan.
+    Some counts were corrected. The earlier ones are still listed under Counts.
+    Alternative 1's installs rose by more than its visitors between the counts through 2026-12-07
+    and those through 2026-12-09, so a total may be mistyped.
+    The counts through 2026-12-03 failed the traffic split. Totals that include those days can
+    favor the wrong page.
+    The counts through 2026-12-07 had already completed the original plan. Looking again after
+    that raises the chance of a false winner.
+    Small sample: the 95% is rough, and a false winner can be likelier.
+    The counts run 2 days past the last day. Unless those days were needed to reach the sample,
+    choosing when to stop raises the chance of a false winner.
+    """)
+  for text in user.results_after(enter_counts([(75, 4), (75, 30)], "2026-12-09")) {
+    expect text.contains("Winner: Alternative 1.") and text.contains("+34.67 +21.84 to +46.43")
+    expect text.contains(all_eight)
+    expect text.contains(
+      "✓ Traffic split: in line with the planned shares (p = 1.000), but earlier counts weren't."
+    )
+  }
+
+  expect written_summary().split_text("\n\n").any(paragraph => unwrapped(paragraph) == all_eight)
+}
+
+test "one visitor fewer is a correction, and may be mistyped only if the installs rose" {
+  var user = User.after(enter_counts([(3000, 900); 3], "2026-12-07"))
+  (installs, is_mistyped) = each((900, false), (901, true))
+  pages = [(3010, 900), (3010, 900), (2999, installs)]
+  for text in user.results_after(enter_counts(pages, "2026-12-08")) {
+    expect text.contains("Some counts were corrected.") and text.contains("mistyped") == is_mistyped
+    expect text.contains("Alternative 2's installs rose") == is_mistyped
+  }
+
+  expect written_summary().contains("Through 2026-12-08, entered on 2027-01-08 as a correction:")
+}

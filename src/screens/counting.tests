@@ -78,3 +78,16 @@ test "counts can be entered on the first day" {
   var user = User.returning(day(1))
   expect user.press(enter_counts(second_wins)).contains("✗ Duration: 0 of 14")
 }
+
+test "joint winners are named together, and so are the others that beat the current page" {
+  var user = User.returning(changes: [(:alternatives, "4")])
+  expect unwrapped(user.press("")).contains("5,347 visitors on each of 5 pages, and 4 weeks")
+  pages = [1800, 2100, 2040, 2100, 2010].map(installs => (6000, installs))
+  for text in user.results_after(enter_counts(pages, "2026-12-28")) {
+    expect text.contains(
+      "Joint winners: Alternatives 1 and 3. They get more installs per visitor than the current "
+        + "page. Alternatives 2 and 4 also beat the current page, by less. The alternatives "
+        + "weren't tested against each other."
+    )
+  }
+}

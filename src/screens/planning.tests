@@ -3,10 +3,11 @@ import io
 import system { FakeDisk }
 import ../experiment { Experiment }
 import ../plan_form { Field }
+import ../reading { word_after }
 import ../samples { day, usual_plan }
 import ./user {
-  User, clear, down, enter, escape, fill_plan, right, save, save_by_button, saved_experiment, up,
-  usual_values, written_summary,
+  User, clear, down, enter, escape, fill_plan, go_to, left, right, save, save_by_button,
+  saved_experiment, up, usual_values, written_summary,
 }
 
 with Fs, Disk, FileInfo, FileControl = FakeDisk.new()
@@ -77,4 +78,19 @@ test "after a failed save, the form is still there to save again" {
   expect screen.contains("Not saved") and screen.contains("Run it for 2 weeks")
   Fs.free_bytes = 1_000_000
   expect user.press(save).contains("The plan is saved.")
+}
+
+test "a plan with no name gets a plain title" {
+  var user = User.returning(changes: [(:title, "")])
+  expect user.press("w").lines()[0].contains("App store page comparison")
+  expect written_summary().starts_with("App store page comparison\n")
+}
+
+test "a plan with no counts is edited, and Ctrl-U clears a field only up to the cursor" {
+  var user = User.returning()
+  form = user.press("p")
+  expect form.lines()[0].contains("Edit the plan")
+  expect form.contains("No counts have been entered, so this replaces the saved plan.")
+  edited = user.press(go_to(:daily_visitors) + left + left + clear + "500")
+  expect word_after("Daily visitors", edited) == "50000"
 }

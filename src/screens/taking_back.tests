@@ -1,7 +1,7 @@
 // Taking counts back, in one window.
 import io
 import system { FakeDisk }
-import ../reading { failed_checks, unwrapped }
+import ../reading { after, failed_checks, unwrapped }
 import ./user {
   User, change_plan, enter, enter_counts, enter_first_week, enter_slip, enter_winning_fortnight,
   escape, expect_fortnight_wins, left, right, saved_experiment, up, written_summary,
@@ -136,4 +136,17 @@ test "a refusal to take counts back says which first day would allow it" {
   expect screen.contains("Amend the first day to 2026-12-15 or later")
   expect user.press(change_plan([(:start, "2026-12-15")]) + "uy")
     .contains("2026-12-07 are taken back.")
+}
+
+test "counts can't be taken back if that would mix shares, until the first day is put off" {
+  var user = User.after(enter_counts([(5000, 1500); 3], "2026-12-14"))
+  _ = user.press(enter_counts([(2300, 690); 3], "2026-12-07"))
+  _ = user.press(change_plan([(:traffic, "50"), (:start, "2026-12-08")]))
+  before = saved_experiment()
+  notice = after("Not taken back:", user.press("uy"))
+  expect notice.contains("Totals that mix traffic shares can favor the wrong page")
+  expect notice.contains("Amend the first day to 2026-12-15 or later")
+  expect saved_experiment() == before
+  expect user.press(change_plan([(:start, "2026-12-15")]) + "uy")
+    .contains("The counts through 2026-12-07 are taken back.")
 }

@@ -182,3 +182,18 @@ test "equal shares among more pages can also need more weeks than the duration" 
     expect text.contains("traffic needs 3 weeks")
   }
 }
+
+test "the verdict words a failed split by the plans too, and its check by the counts alone" {
+  var user = User.returning()
+  pages = [(7000, 2100), (3500, 1060), (3500, 1190)]
+  for (keys, verdict, check) in [
+    (enter_counts(pages, "2026-12-14"), "is uneven", "too uneven"),
+    (shares_from("2026-12-15", "50"), "isn't as planned", "too uneven"),
+    (enter_counts([(7000, 2100); 3], "2026-12-28"), "isn't as planned", "too far from the plan"),
+  ] {
+    for text in user.results_after(keys) {
+      expect text.contains("The traffic split {verdict}, so")
+      expect text.contains("✗ Traffic split: {check} to put down to chance")
+    }
+  }
+}

@@ -36,6 +36,8 @@ pub const usual_numbers: List<(Field, Text)> = [
 
 pub const usual_values: List<(Field, Text)> = [(Field.title, "Spring screenshots")] + usual_numbers
 
+pub fn go_to(field: Field) -> Text { to_top + enter.repeat(Int(field)) }
+
 // Types each value over what its field holds in the open form, and leaves the focus on the last.
 pub fn fill_plan(values: [(Field, Text)]) -> Text {
   var keys = to_top, focused = 0
