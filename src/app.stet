@@ -31,7 +31,7 @@ pub fn App.open(folder: Path, today: Date) -> App {
   App { folder, experiment, screen }
 }
 
-pub fn App.saved(self) -> read Experiment {
+pub fn App.saved_experiment(self) -> read Experiment {
   @experiment else panic("only the planning form is open until a plan is saved")
 }
 
@@ -95,7 +95,9 @@ fn App.commit(edit self, changed: Experiment, message: Str, hint: Str = "") {
   @tell(message + advice, :good)
 }
 
-pub fn App.begin_change(edit self) { @screen = :planning(PlanForm.filled(@saved().plan())) }
+pub fn App.begin_change(edit self) {
+  @screen = :planning(PlanForm.filled(@saved_experiment().plan()))
+}
 
 table explain(rule: StartRule) -> Str {
   :added_alternative => "An added alternative must run for the whole duration, so the first day has to come after the last counts without it."
@@ -111,7 +113,7 @@ pub fn App.save_plan(edit self, form: PlanForm, today: Date) {
     return @commit(Experiment.new(plan, today), "The plan is saved.")
   }
 
-  var changed = copy @saved()
+  var changed = copy @saved_experiment()
   changed.change_plan(plan, form.reason.trim(), today) catch e {
     fail match e {
       DropsAlternative(_) =>
@@ -128,7 +130,7 @@ pub fn App.save_plan(edit self, form: PlanForm, today: Date) {
     }
   }
 
-  message = if changed == @saved() {
+  message = if changed == @saved_experiment() {
     "The plan is unchanged."
   } else if changed.has_results() {
     "The amendment is saved. The Plan tab shows it beside the original."
@@ -140,19 +142,20 @@ pub fn App.save_plan(edit self, form: PlanForm, today: Date) {
 }
 
 pub fn App.begin_counts(edit self, today: Date) {
-  @screen = :counting(CountsForm.blank(@saved(), today))
+  @screen = :counting(CountsForm.blank(@saved_experiment(), today))
 }
 
 pub fn App.save_counts(edit self, form: CountsForm, today: Date) {
   claim before storage.save(_, seen, changed) { rules.is_fair_save(seen, changed) }
 
-  var changed = copy @saved()
+  var changed = copy @saved_experiment()
   changed.record(form.to_counts(today))
   @commit(changed, "The counts are saved.", hint: " Press w to write the summary.")
 }
 
 pub fn App.begin_taking_back(edit self) {
-  index = @saved().last_standing() else return @tell("There are no counts to take back.", :caution)
+  index = @saved_experiment().last_standing()
+    else return @tell("There are no counts to take back.", :caution)
   @screen = :taking_back(index)
 }
 
@@ -166,7 +169,7 @@ pub fn App.take_back(edit self, index: Size) {
 
   // The question closes even if the save is refused, since other counts may then be the last.
   @screen = :results
-  var changed = copy @saved()
+  var changed = copy @saved_experiment()
   changed.take_back(index) catch refusal {
     advice = "Amend the first day to {refusal.earliest} or later, and try again."
     return @tell(
@@ -182,7 +185,7 @@ pub fn App.write_summary(edit self) {
   // Nobody is left to send an old summary, believing that it was just written.
   claim storage.write_summary returned _ or (@notice is some(notice) and notice.tone == :bad)
 
-  experiment = copy @saved()
+  experiment = copy @saved_experiment()
   if @try_writing(folder => storage.write_summary(folder, experiment)) {
     @tell("The summary is in {storage.summary_file}, in {@folder.display()}.", :good)
   }

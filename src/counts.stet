@@ -16,6 +16,10 @@ pub data Tally { visitors: Count, installs: Count }
 // The current page comes first, so an alternative's number is its position.
 pub type Tallies = List<Tally> where 2 <= it.size <= max_alternatives + 1
 
+pub fn page_name(page: Int) -> Text {
+  if page == 0 { "Current page" } else { "Alternative {page}" }
+}
+
 // The totals from the start of the experiment.
 pub data Counts {
   through: Date,

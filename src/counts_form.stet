@@ -1,10 +1,9 @@
 // What has been typed into the form for counts, and the counts that it makes.
 import time { Date }
-import ./counts { Count, Counts, Tally }
+import ./counts { Count, Counts, Tally, page_name }
 import ./experiment { Experiment }
 import ./fields { Problem }
 import ./plan { max_visitors }
-import ./results_report { page_name }
 
 pub data Row { visitors: Text = "", installs: Text = "" }
 

@@ -1,8 +1,8 @@
 // The form for each page's visitors and installs.
 import extra/term_ui as ui
+import ./counts { page_name }
 import ./counts_form { CountsForm, installs_field, through_field, visitors_field }
 import ./experiment { Experiment }
-import ./results_report { page_name }
 import ./widgets { FormOutcome }
 
 fn reminder(earlier: Int?) -> Text { earlier.map(count => "was {count.with_commas()}") else "" }

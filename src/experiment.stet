@@ -19,7 +19,7 @@ pub data Amendment {
 
 pub type Experiment {
   pub readonly original: Plan,
-  pub readonly saved: Date,
+  pub readonly saved: Date,  // the day that `original` was saved, under the name that files use
   pub readonly amendments: List<Amendment>,
   pub readonly history: List<Counts>,  // all that were entered, including any that were taken back
 }

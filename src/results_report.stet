@@ -1,16 +1,12 @@
 // The verdict, the checks behind it and the differences, in words for the client.
 import ./blocks { Block, Check }
-import ./counts { Counts, split_threshold }
+import ./counts { Counts, page_name, split_threshold }
 import ./difference { Difference }
 import ./experiment { Experiment }
 import ./plan_report
 import ./report_rules
 import ./shares { as_percent }
 import ./verdict { Obstacle }
-
-pub fn page_name(page: Int) -> Text {
-  if page == 0 { "Current page" } else { "Alternative {page}" }
-}
 
 table explain(obstacle: Obstacle, has_equal_shares: Bool) -> Str {
   :no_counts      | _     => "No counts have been entered."

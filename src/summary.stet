@@ -1,7 +1,7 @@
 // The summary for the client, and the parts of it that the results page shows by themselves.
 import time { Date }
 import ./blocks { Block }
-import ./counts { Counts, split_threshold }
+import ./counts { Counts, page_name, split_threshold }
 import ./experiment { Experiment }
 import ./plan_report { each_alternative, percent, small_sample_words }
 import ./results_report
@@ -36,7 +36,7 @@ fn late_caution(days: Int) -> Text {
 }
 
 fn jump_caution(jump: Jump) -> Text {
-  "{results_report.page_name(jump.page)}'s installs rose by more than its visitors between the "
+  "{page_name(jump.page)}'s installs rose by more than its visitors between the "
     + "counts through {jump.before} and those through {jump.after}, so a total may be mistyped."
 }
 
@@ -113,8 +113,7 @@ pub fn results(experiment: Experiment) -> List<Block> {
 fn figures(counts: Counts) -> Block {
   var rows: List<List<Text>> = [["Page", "Visitors", "Installs"]]
   for page, tally in counts.tallies {
-    name = results_report.page_name(page)
-    rows.push([name, tally.visitors.with_commas(), tally.installs.with_commas()])
+    rows.push([page_name(page), tally.visitors.with_commas(), tally.installs.with_commas()])
   }
 
   :grid(rows)

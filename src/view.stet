@@ -92,7 +92,7 @@ fn results_page(edit app: App, today: Date) {
 
 // While it's open, the keys of the page behind it do nothing.
 fn ask_to_take_back(edit app: App, index: Size) {
-  through = app.saved().history[index].through
+  through = app.saved_experiment().history[index].through
   ui.dialog("take back", "Take back counts", () => {
     ui.text("Take back the counts through {through}? (y/n)")
     if ui.is_pressed(:char('y'), help: "take back") { app.take_back(index) }

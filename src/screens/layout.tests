@@ -78,5 +78,5 @@ test "every screen can be drawn at any size" (columns: u8, rows: u8) {
     _ = user.press(keys)
   }
 
-  expect user.app.screen is :planning(_) and user.app.saved().has_results()
+  expect user.app.screen is :planning(_) and user.app.saved_experiment().has_results()
 }

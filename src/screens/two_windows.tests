@@ -61,7 +61,7 @@ test "whichever fields two windows change, the plan has the last value typed in 
     _ = first.press(change_plan([(:alternatives, "5"), (:start, "2026-12-08")]))
   }
 
-  var second = User.new(day(8)), expected = PlanForm.filled(first.app.saved().plan())
+  var second = User.new(day(8)), expected = PlanForm.filled(first.app.saved_experiment().plan())
   (mine, theirs) = (each(0..7), each(0..7))
   their_text = ["Icons", "900", "25", "5", "3", "40", "2026-12-09"][theirs]
   my_text = ["Video", "800", "20", "7.5", "4", "60", "2026-12-10"][mine]
@@ -81,7 +81,7 @@ test "a window that opened on an empty folder can't replace an experiment that h
   expect saved_experiment() == counter.app.experiment
   expect latecomer.press(save).contains("The amendment is saved.")
   saved = saved_experiment()
-  expect saved.original == usual_plan() and saved.history == counter.app.saved().history
+  expect saved.original == usual_plan() and saved.history == counter.app.saved_experiment().history
 }
 
 test "a window that opened on a new folder takes in the plan that another saves" {
@@ -90,7 +90,7 @@ test "a window that opened on a new folder takes in the plan that another saves"
   _ = first.press(fill_plan(usual_numbers + [(:daily_visitors, "{daily_visitors}")]))
   _ = second.press(fill_plan(usual_values + [(:start, "2026-12-01")]) + save)
   _ = second.press(enter_winning_fortnight)
-  theirs = copy second.app.saved()
+  theirs = copy second.app.saved_experiment()
 
   refused = unwrapped(first.press(save))
   expect refused.contains("Not saved: another window") and saved_experiment() == theirs
