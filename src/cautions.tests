@@ -1,5 +1,4 @@
 // Checks what the client is told of earlier counts against a plain list of what was entered.
-import ./experiment { Experiment }
 import ./plan { Plan }
 import ./reading { words_in }
 import ./samples { counts_through, day, take_back_last, usual_plan }

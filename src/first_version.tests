@@ -5,6 +5,7 @@ import io
 import json
 import system { FakeDisk }
 import time { Date }
+import ./cautions
 import ./counts { Counts }
 import ./experiment { Amendment, Experiment, StartsTooSoon }
 import ./samples { counts_through, day, january_8, second_wins, take_back_last, usual_plan }
@@ -41,7 +42,7 @@ test "the first version's folders open with the same sample, weeks and verdict" 
 test "a folder whose first day had moved keeps its winner, until it's moved again" {
   expect reopen(restarted) == (4558, 2, :winners([2]))
   var experiment = storage.load("acme") else panic("the file wasn't found")
-  expect verdict.overran_from(experiment) == experiment.history[0].through
+  expect cautions.already_completed_through(experiment) == experiment.history[0].through
 
   experiment.change_plan(experiment.original, "", january_8)
   expect verdict.decide(experiment) == :withheld([:moved_start])
@@ -70,14 +71,14 @@ test "the first version's counts ran from the original first day if they must ha
 test "totals from a first day that the first version moved don't replace those from before" {
   lopsided = counts_through(21, [(6000, 1800), (5000, 1500), (4000, 1200)])
   experiment = moved_on(22, [lopsided, counts_through(21, second_wins)])
-  expect verdict.split_failed_through(experiment) == day(21)
+  expect cautions.split_failed_through(experiment) == day(21)
 }
 
 test "a week from a first day that the first version moved isn't a complete plan" {
   // Counts that were entered on the day of the amendment may have come before it, and run for two.
   (made, completed) = each((14, none), (15, some(day(14))), (16, some(day(14))))
   history = [7, 14, 21].map(through => counts_through(through, second_wins))
-  expect verdict.overran_from(moved_on(made, history)) == completed
+  expect cautions.already_completed_through(moved_on(made, history)) == completed
 }
 
 test "a folder whose alternative came late keeps its winner when renamed, but can't start sooner" {
@@ -114,7 +115,7 @@ test "a folder whose alternative came late can't keep its first day under new sh
 }
 
 test "a page that came late isn't compared with counts that leave it out" {
-  expect verdict.install_jump(json.decode_saved<Experiment>(added_late)) is none
+  expect cautions.install_jump(json.decode_saved<Experiment>(added_late)) is none
 }
 
 test "a folder whose alternative came late can have all of its counts taken back" {

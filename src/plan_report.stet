@@ -39,8 +39,6 @@ pub fn longer_wait_words(weeks: Int) -> Text {
   "The amended plan's traffic needs {weeks.with_noun("week")} to reach every page's sample."
 }
 
-pub const small_sample_words = "Small sample: the 95% is rough, and a false winner can be likelier."
-
 fn sample_facts(plan: Plan, beside: Plan) -> List<(Text, Text)> {
   (shares, samples) = (plan.shares(), plan.samples())
   if shares.is_equal() and beside.shares().is_equal() {

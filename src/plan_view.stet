@@ -1,9 +1,10 @@
 // The planning form, which shows how long the comparison must run as it's filled in.
 import extra/term_ui as ui
+import ./cautions { Caution }
 import ./experiment { Experiment }
 import ./plan { Plan, Samples }
 import ./plan_form { Field, PlanForm, too_many_visitors }
-import ./plan_report { dates, each_alternative, longer_wait_words, percent, small_sample_words }
+import ./plan_report { dates, each_alternative, longer_wait_words, percent }
 import ./verdict
 import ./widgets { FormOutcome }
 
@@ -91,7 +92,7 @@ fn preview(form: PlanForm, original: Plan?) {
       style: widgets.dim,
     )
     if target.samples.has_small_page(plan.install_rate) {
-      ui.text(small_sample_words, style: widgets.style_of(:caution))
+      ui.text(Caution.small_sample.words(), style: widgets.style_of(:caution))
     }
   })
 }

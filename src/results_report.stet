@@ -1,5 +1,6 @@
 // The verdict, the checks behind it and the differences, in words for the client.
 import ./blocks { Block, Check }
+import ./cautions
 import ./counts { Counts, page_name, split_threshold }
 import ./difference { Difference }
 import ./experiment { Experiment }
@@ -87,7 +88,7 @@ fn sample_words(experiment: Experiment, counts: Counts) -> Text {
 
 fn split_words(experiment: Experiment, counts: Counts) -> Text {
   p_value = counts.split_p_value().to_fixed(3)
-  if verdict.split_failed_through(experiment) is not none {
+  if cautions.split_failed_through(experiment) is not none {
     return "in line with the planned shares (p = {p_value}), but earlier counts weren't"
   }
 

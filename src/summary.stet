@@ -1,90 +1,14 @@
 // The summary for the client, and the parts of it that the results page shows by themselves.
-import time { Date }
 import ./blocks { Block }
+import ./cautions { is_correction, is_restart }
 import ./counts { Counts, page_name, split_threshold }
 import ./experiment { Experiment }
-import ./plan_report { each_alternative, percent, small_sample_words }
+import ./plan_report { each_alternative, percent }
 import ./results_report
-import ./verdict { Jump }
 
 pub fn title(experiment: Experiment) -> Text {
   name = experiment.plan().name
   if name.is_empty() { "App store page comparison" } else { name }
-}
-
-// Whether these totals run from another day than those before, since the first day was amended.
-fn is_restart(experiment: Experiment, index: Size) -> Bool {
-  experiment.standing_before(index) is some(previous)
-    and experiment.counted_from(index) != experiment.counted_from(previous)
-}
-
-// Running totals only grow, so counts that don't follow on from those before are a correction.
-fn is_correction(experiment: Experiment, index: Size) -> Bool {
-  previous = experiment.standing_before(index) else return false
-  if is_restart(experiment, index) { return false }
-  (before, after) = (experiment.history[previous], experiment.history[index])
-  after.through <= before.through or any page, earlier in before.tallies {
-    after.tallies.get(page) is some(later)
-      and (later.visitors < earlier.visitors or later.installs < earlier.installs)
-  }
-}
-
-fn late_caution(days: Int) -> Text {
-  extra = if days == 1 { "that day was" } else { "those days were" }
-  "The counts run {days.with_noun("day")} past the last day. Unless {extra} needed to reach the "
-    + "sample, choosing when to stop raises the chance of a false winner."
-}
-
-fn jump_caution(jump: Jump) -> Text {
-  "{page_name(jump.page)}'s installs rose by more than its visitors between the "
-    + "counts through {jump.before} and those through {jump.after}, so a total may be mistyped."
-}
-
-fn split_caution(through: Date) -> Text {
-  "The counts through {through} failed the traffic split. Totals that include those days can favor "
-    + "the wrong page."
-}
-
-fn second_look_caution(through: Date) -> Text {
-  "The counts through {through} had already completed the original plan. Looking again after that "
-    + "raises the chance of a false winner."
-}
-
-// Whatever the client should know before relying on the results.
-fn cautions(experiment: Experiment) -> List<Text> {
-  claim if verdict.install_jump(experiment) is some(jump) { result.has(jump_caution(jump)) }
-  claim if verdict.split_failed_through(experiment) is some(date) {
-    result.has(split_caution(date))
-  }
-
-  claim if verdict.overran_from(experiment) is some(date) { result.has(second_look_caution(date)) }
-  claim if verdict.is_rough(experiment) { result.has(small_sample_words) }
-  claim if verdict.days_late(experiment) is some(days) { result.last() == late_caution(days) }
-
-  var found = List<Text>()
-  if experiment.saved > experiment.original.start {
-    found.push("The plan was saved on {experiment.saved}, after the experiment had begun.")
-  }
-
-  if not experiment.amendments.is_empty() {
-    found.push(
-      "The plan has {experiment.amendments.size.with_noun("amendment")}, made after "
-        + "results were entered. The results are held to both the original and the amended plan."
-    )
-  }
-
-  if any index, counts in experiment.history {
-    counts.stands and is_correction(experiment, index)
-  } {
-    found.push("Some counts were corrected. The earlier ones are still listed under Counts.")
-  }
-
-  if verdict.install_jump(experiment) is some(jump) { found.push(jump_caution(jump)) }
-  if verdict.split_failed_through(experiment) is some(date) { found.push(split_caution(date)) }
-  if verdict.overran_from(experiment) is some(date) { found.push(second_look_caution(date)) }
-  if verdict.is_rough(experiment) { found.push(small_sample_words) }
-  if verdict.days_late(experiment) is some(days) { found.push(late_caution(days)) }
-  found
 }
 
 // The results, with their cautions just below the verdict.
@@ -95,18 +19,20 @@ pub fn results(experiment: Experiment) -> List<Block> {
     or (result.get(1) is some(:paragraph(_, :caution)) and result.without(1) == report)
 
   // No caution is left out.
-  claim if not cautions(experiment).is_empty() {
-    result.get(1) is some(:paragraph(words, :caution)) and words == cautions(experiment).join(" ")
+  claim if not cautions.due(experiment).is_empty() {
+    result.get(1) is some(:paragraph(words, :caution))
+      and words == cautions.due(experiment).map(caution => caution.words()).join(" ")
   }
 
   // No verdict on late counts goes without its caution.
-  claim if verdict.days_late(experiment) is some(days) {
-    result.get(1) is some(:paragraph(words, :caution)) and words.ends_with(late_caution(days))
+  claim if cautions.days_late(experiment) is some(days) {
+    result.get(1) is some(:paragraph(words, :caution))
+      and words.ends_with(cautions.Caution.late_stop(days).words())
   }
 
   var section = results_report.section(experiment)
-  found = cautions(experiment)
-  if not found.is_empty() { section.insert(1, :paragraph(found.join(" "), :caution)) }
+  due = cautions.due(experiment).map(caution => caution.words())
+  if not due.is_empty() { section.insert(1, :paragraph(due.join(" "), :caution)) }
   section
 }
 

@@ -124,7 +124,7 @@ test "totals from a new first day aren't a correction, and their days count from
   expect not text.contains("correct") and not text.contains("already completed")
 
   experiment.record(counts_through(22, second_wins))
-  expect verdict.overran_from(experiment) == day(21)
+  expect cautions.already_completed_through(experiment) == day(21)
 }
 
 test "the sets that were taken back are counted, even when none stand" {

@@ -5,7 +5,6 @@ import ./difference { Difference }
 import ./experiment { Experiment, later_start }
 import ./plan { Plan, Samples }
 import ./rules
-import ./stats
 
 // What the counts have to reach: each page's sample, and `weeks` from `start`.
 pub data Target { samples: Samples, weeks: Int, start: Date }
@@ -63,7 +62,7 @@ fn has_samples(counts: Counts, needed: Samples) -> Bool {
     and counts.alternative_visitors() >= needed.alternative
 }
 
-fn failed_checks(counts: Counts, needed: Target) -> List<Obstacle> {
+pub fn failed_checks(counts: Counts, needed: Target) -> List<Obstacle> {
   var found = List<Obstacle>()
   if not counts.passes_split() { found.push(:uneven_split) }
   if not has_samples(counts, needed.samples) { found.push(:short_sample) }
@@ -92,158 +91,6 @@ pub fn obstacles(experiment: Experiment) -> List<Obstacle> {
   if counts.tallies.size < experiment.plan().pages() { found.push(:uncounted_page) }
   if experiment.counted_from(index) != experiment.first_day() { found.push(:moved_start) }
   found
-}
-
-fn failed_split_within(experiment: Experiment, index: Size, last: Size) -> Bool {
-  claim result == rules.failed_split_within(experiment, index, last)
-
-  counts = experiment.history[index]
-  from = max(experiment.ran_from(index), experiment.ran_from(last))
-  through = min(counts.through, experiment.history[last].through)
-  prove if from <= through {
-    rules.covers(experiment, index, from.day_number())
-      and rules.covers(experiment, last, from.day_number())
-  }
-
-  from <= through and not counts.passes_split() and experiment.stands_unreplaced(index)
-}
-
-// If the last counts pass the split but share a day with sets that failed it, returns the latest
-// day that those run through.
-pub fn split_failed_through(experiment: Experiment) -> Date? {
-  claim if experiment.last_standing() is some(last) and experiment.history[last].passes_split() {
-    every index in 0..last {
-      if rules.failed_split_within(experiment, index, last) {
-        result is some(day) and day >= experiment.history[index].through
-      }
-    }
-  }
-
-  claim if result is some(day) {
-    experiment.last_standing() is some(last) and any index in 0..last {
-      rules.failed_split_within(experiment, index, last)
-        and experiment.history[index].through == day
-    }
-  }
-
-  last = try experiment.last_standing()
-  if not experiment.history[last].passes_split() { return none }
-  var latest: Date? = none
-  for index in 0..last {
-    through = experiment.history[index].through
-    if failed_split_within(experiment, index, last) { latest = max(latest else through, through) }
-  }
-
-  latest
-}
-
-fn completes_original_plan(experiment: Experiment, index: Size) -> Bool {
-  plan = experiment.original
-  needed = Target {
-    samples: plan.samples(),
-    weeks: plan.weeks(),
-    start: experiment.earliest_from(index),
-  }
-
-  failed_checks(experiment.history[index], needed).is_empty()
-}
-
-// If earlier counts that aren't replaced completed the original plan, returns the last day of the
-// first that did.
-pub fn overran_from(experiment: Experiment) -> Date? {
-  claim if experiment.last_standing() is some(last) {
-    if result is some(day) {
-      any first in 0..last {
-        rules.completed_original(experiment, first)
-          and experiment.history[first].through == day
-          and every index in 0..first { not rules.completed_original(experiment, index) }
-      }
-    } else {
-      every index in 0..last { not rules.completed_original(experiment, index) }
-    }
-  }
-
-  for index in 0..try experiment.last_standing() {
-    if completes_original_plan(experiment, index) and experiment.stands_unreplaced(index) {
-      return experiment.history[index].through
-    }
-  }
-
-  none
-}
-
-// The set from the same first day as `history[last]`, and not replaced, that runs through the
-// latest day before it does.
-fn previous_totals(experiment: Experiment, last: Size) -> Size? {
-  history = experiment.history
-  var found: Size? = none
-
-  // A set that's replaced gives way to the later one with its days.
-  for index in 0..last {
-    counts = history[index]
-    if counts.stands
-        and counts.through < history[last].through
-        and experiment.ran_from(index) == experiment.ran_from(last)
-        and not (found is some(other) and history[other].through > counts.through) {
-      found = index
-    }
-  }
-
-  found
-}
-
-// A page's installs rose by more than its visitors, between counts through these two days.
-pub data Jump { page: Int, before: Date, after: Date }
-
-// Returns the first such page in the last counts.
-pub fn install_jump(experiment: Experiment) -> Jump? {
-  last = try experiment.last_standing()
-  previous = try previous_totals(experiment, last)
-  (before, after) = (experiment.history[previous], experiment.history[last])
-  for page, earlier in before.tallies {
-    if after.tallies.get(page) is some(later)
-        and later.installs > earlier.installs
-        and later.installs - earlier.installs > later.visitors - earlier.visitors {
-      return Jump { page, before: before.through, after: after.through }
-    }
-  }
-
-  none
-}
-
-// If there's a verdict on counts that run past the last day, returns by how many days.
-pub fn days_late(experiment: Experiment) -> Int? {
-  claim if experiment.latest_counts() is some(counts) and rules.is_complete(experiment) {
-    past = counts.through.day_number() - rules.last_day(experiment)
-    if result is some(days) { days == past and past > 0 } else { past <= 0 }
-  } else {
-    result is none
-  }
-
-  counts = try experiment.latest_counts()
-  if not obstacles(experiment).is_empty() { return none }
-  needed = target(experiment)
-  days = time.days_between(needed.start, counts.through) + 1 - needed.days()
-  if days > 0 { days } else { none }
-}
-
-// Whether there's a verdict, and one of its pages is small at the current page's rate.
-pub fn is_rough(experiment: Experiment) -> Bool {
-  claim result
-    == (rules.is_complete(experiment)
-      and experiment.latest_counts() is some(counts)
-      and counts.tallies.any(tally => {
-        current = counts.tallies[0]
-        tally.visitors * current.installs < 5 * current.visitors
-          or tally.visitors * (current.visitors - current.installs) < 5 * current.visitors
-      }))
-
-  counts = experiment.latest_counts() else return false
-  current = counts.tallies[0]
-  obstacles(experiment).is_empty()
-    and counts.tallies.any(
-      tally => stats.is_small_sample(tally.visitors, current.installs, current.visitors)
-    )
 }
 
 pub fn against_current(counts: Counts, alternative: Int) -> Difference? {
