@@ -84,20 +84,13 @@ fn has_correction(experiment: Experiment) -> Bool {
 // latest day before it does.
 fn previous_totals(experiment: Experiment, last: Size) -> Size? {
   history = experiment.history
-  var found: Size? = none
+  earlier = List.filled_by(last, index => index).filter(index => {
+    history[index].through < history[last].through
+      and experiment.ran_from(index) == experiment.ran_from(last)
+  })
 
-  // A set that's replaced gives way to the later one with its days.
-  for index in 0..last {
-    counts = history[index]
-    if counts.stands
-        and counts.through < history[last].through
-        and experiment.ran_from(index) == experiment.ran_from(last)
-        and not (found is some(other) and history[other].through > counts.through) {
-      found = index
-    }
-  }
-
-  found
+  by_last_day = earlier.sorted_by(index => history[index].through)
+  try by_last_day.last_where(index => experiment.stands_unreplaced(index))
 }
 
 // A page's installs rose by more than its visitors, between counts through these two days.
