@@ -86,7 +86,7 @@ fn previous_totals(experiment: Experiment, last: Size) -> Size? {
   history = experiment.history
   earlier = List.filled_by(last, index => index).filter(index => {
     history[index].through < history[last].through
-      and experiment.ran_from(index) == experiment.ran_from(last)
+      and experiment.start_for_cautions(index) == experiment.start_for_cautions(last)
   })
 
   by_last_day = earlier.sorted_by(index => history[index].through)
@@ -116,7 +116,7 @@ fn failed_split_within(experiment: Experiment, index: Size, last: Size) -> Bool 
   claim result == rules.failed_split_within(experiment, index, last)
 
   counts = experiment.history[index]
-  from = max(experiment.ran_from(index), experiment.ran_from(last))
+  from = max(experiment.start_for_cautions(index), experiment.start_for_cautions(last))
   through = min(counts.through, experiment.history[last].through)
   prove if from <= through {
     rules.covers(experiment, index, from.day_number())
@@ -160,7 +160,7 @@ fn completes_original_plan(experiment: Experiment, index: Size) -> Bool {
   needed = Target {
     samples: plan.samples(),
     weeks: plan.weeks(),
-    start: experiment.earliest_from(index),
+    start: experiment.start_for_second_look(index),
   }
 
   failed_checks(experiment.history[index], needed).is_empty()

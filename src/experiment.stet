@@ -1,4 +1,6 @@
 // Everything that's saved: the plan, its amendments and the counts.
+part old_folders
+
 import json { Json }
 import time { Date }
 import ./counts { Counts }
@@ -12,8 +14,7 @@ pub data Amendment {
   reason: Text,
   plan: Plan,  // the whole plan, as it stood after the change
 
-  // How many sets of counts had been entered. The first version didn't save this, and judged counts
-  // as though they came after every amendment, so 0 keeps its folders' verdicts.
+  // How many sets of counts had been entered. old_folders.stet explains the default.
   counts_before: Size = 0,
 }
 
@@ -105,44 +106,13 @@ pub fn later_start(original: Plan, amended: Plan) -> Date {
 // The day from which totals now have to run.
 pub fn Experiment.first_day(self) -> Date { later_start(@original, @plan()) }
 
-// The day from which the totals in `history[index]` run.
+// The day from which the totals in `history[index]` run, which is the first day as it stood when
+// they were entered. Only the cautions go by anything else, and only in the first version's
+// folders.
 pub fn Experiment.counted_from(self, index: Int) -> Date {
   in_force = @amendments.last_where(amendment => amendment.counts_before <= index)
     else return @original.start
   later_start(@original, in_force.plan)
-}
-
-// The first version didn't save how many counts came before an amendment. But the first set always
-// did, and so did any that was entered on an earlier day, or ends before the amended first day.
-fn Amendment.comes_before(self, index: Size, counts: Counts) -> Bool {
-  if @counts_before > 0 { return @counts_before <= index }
-  index > 0 and @made <= counts.entered and @plan.start <= counts.through
-}
-
-// It's `counted_from`, put right for the first version's folders. The cautions go by this, but the
-// verdict can't, since those folders have to keep theirs.
-pub fn Experiment.ran_from(self, index: Size) -> Date {
-  claim if @amendments.all(amendment => amendment.counts_before > 0) {
-    result == @counted_from(index)
-  }
-
-  counts = @history[index]
-  in_force = @amendments.last_where(amendment => amendment.comes_before(index, counts))
-    else return @original.start
-  later_start(@original, in_force.plan)
-}
-
-// It's `ran_from`, unless the first version moved the first day on the day that these counts were
-// entered, when they may have come first.
-pub fn Experiment.earliest_from(self, index: Size) -> Date {
-  claim if @amendments.all(amendment => amendment.counts_before > 0) {
-    result == @counted_from(index)
-  }
-
-  from = @ran_from(index)
-  moved = @amendments.first_where(amendment => amendment.plan.start == from) else return from
-  may_come_first = moved.counts_before == 0 and moved.made == @history[index].entered
-  if may_come_first { @original.start } else { from }
 }
 
 // Whether these counts stand, and no later set that stands runs from and through the same days.
@@ -150,7 +120,7 @@ pub fn Experiment.stands_unreplaced(self, index: Size) -> Bool {
   @history[index].stands and not any later in index + 1..@history.size {
     @history[later].stands
       and @history[later].through == @history[index].through
-      and @ran_from(later) == @ran_from(index)
+      and @start_for_cautions(later) == @start_for_cautions(index)
   }
 }
 

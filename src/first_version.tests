@@ -65,7 +65,8 @@ test "the first version's counts ran from the original first day if they must ha
   })
 
   experiment = moved_on(30, history)
-  expect List.filled_by(4, index => experiment.ran_from(index)) == [day(1), day(1), day(1), day(8)]
+  expect List.filled_by(4, index => experiment.start_for_cautions(index))
+    == [day(1), day(1), day(1), day(8)]
 }
 
 test "totals from a first day that the first version moved don't replace those from before" {

@@ -89,7 +89,9 @@ pub spec fn keeps_shares_apart(experiment: Experiment) -> Bool {
 }
 
 pub spec fn covers(experiment: Experiment, index: Int, day: Int) -> Bool {
-  experiment.ran_from(index).day_number() <= day <= experiment.history[index].through.day_number()
+  experiment.start_for_cautions(index).day_number()
+    <= day
+    <= experiment.history[index].through.day_number()
 }
 
 // These counts failed the split and aren't replaced, and one of their days is in those at `last`.
@@ -105,7 +107,7 @@ pub spec fn failed_split_within(experiment: Experiment, index: Int, last: Int) -
 // These counts aren't replaced, and pass the original plan's checks from their own first day.
 pub spec fn completed_original(experiment: Experiment, index: Int) -> Bool {
   counts = experiment.history[index]
-  end = experiment.earliest_from(index).day_number() + 7 * experiment.original.weeks() - 1
+  end = experiment.start_for_second_look(index).day_number() + 7 * experiment.original.weeks() - 1
   experiment.stands_unreplaced(index)
     and counts.passes_split()
     and meets_samples(counts, experiment.original)
