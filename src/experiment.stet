@@ -202,16 +202,6 @@ pub fn Experiment.take_back(edit self, index: Size) {
 
   claim @original == old @original and @saved == old @saved and @amendments == old @amendments
 
-  for page in 1..@plan().pages() {
-    if @start_needed_without(index, counts => counts.tallies.size <= page) is some(earliest) {
-      fail StartsTooSoon { earliest, rule: :added_alternative }
-    }
-  }
-
-  planned = @plan().shares()
-  if @start_needed_without(index, counts => counts.planned_shares() != planned) is some(earliest) {
-    fail StartsTooSoon { earliest, rule: :changed_shares }
-  }
-
+  if @start_needed_without(index) is some(limit) { fail limit }
   @history[index].stands = false
 }
