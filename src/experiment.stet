@@ -91,8 +91,8 @@ pub fn Experiment.plan(self) -> read Plan {
   latest(@original, @amendments)
 }
 
-// Whether everything that the verdict looks at has equal shares.
-pub fn Experiment.has_equal_shares(self) -> Bool {
+// Whether the original plan, the amended plan and the last counts all have equal shares.
+pub fn Experiment.has_only_equal_shares(self) -> Bool {
   @original.shares().is_equal()
     and @plan().shares().is_equal()
     and (@latest_counts()?.planned_shares().is_equal() else true)

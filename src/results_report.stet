@@ -9,7 +9,9 @@ import ./report_rules
 import ./shares { as_percent }
 import ./verdict { Obstacle }
 
-table explain(obstacle: Obstacle, has_equal_shares: Bool) -> Str {
+// The verdict is about the whole experiment. If either plan asks for uneven traffic, calling the
+// split uneven wouldn't say what's wrong, even of counts that were meant to be equal.
+table explain(obstacle: Obstacle, has_only_equal_shares: Bool) -> Str {
   :no_counts      | _     => "No counts have been entered."
   :uncounted_page | _     => "An alternative that was added has no counts."
   :moved_start    | _     => "The first day was changed after these counts were entered, so new totals are needed."
@@ -51,7 +53,9 @@ fn headline(experiment: Experiment) -> Block {
   match verdict.decide(experiment) {
     :withheld(obstacles) => :paragraph(
       "No winner can be declared. "
-        + obstacles.map(obstacle => explain(obstacle, experiment.has_equal_shares())).join(" "),
+        + obstacles
+          .map(obstacle => explain(obstacle, experiment.has_only_equal_shares()))
+          .join(" "),
       if obstacles.has(:uneven_split) { :bad } else { :caution },
     )
     :winners(pages) => {
@@ -78,7 +82,7 @@ fn sample_words(experiment: Experiment, counts: Counts) -> Text {
   is_uncounted = verdict.obstacles(experiment).has(:uncounted_page)
   current = counts.current_visitors()
   alternative = if is_uncounted { 0 } else { counts.alternative_visitors() }
-  if experiment.has_equal_shares() {
+  if experiment.has_only_equal_shares() {
     "{progress(min(current, alternative), needed.current)} visitors on the least visited page"
   } else {
     "{progress(current, needed.current)} visitors on the current page, and "
@@ -86,17 +90,17 @@ fn sample_words(experiment: Experiment, counts: Counts) -> Text {
   }
 }
 
+// The check is about these counts, so it goes by the shares that they were tested against, even if
+// the plan has had others.
 fn split_words(experiment: Experiment, counts: Counts) -> Text {
   p_value = counts.split_p_value().to_fixed(3)
-  if cautions.split_failed_through(experiment) is not none {
-    return "in line with the planned shares (p = {p_value}), but earlier counts weren't"
-  }
-
-  match (counts.passes_split(), counts.planned_shares().is_equal()) {
-    (true, true) => "no sign of uneven traffic (p = {p_value})"
-    (true, false) => "in line with the planned shares (p = {p_value})"
-    (false, true) => "too uneven to put down to chance (p < {split_threshold})"
-    (false, false) => "too far from the plan to put down to chance (p < {split_threshold})"
+  failed_earlier = cautions.split_failed_through(experiment) is not none
+  match (counts.passes_split(), failed_earlier, counts.planned_shares().is_equal()) {
+    (true, true, _) => "in line with the planned shares (p = {p_value}), but earlier counts weren't"
+    (true, false, true) => "no sign of uneven traffic (p = {p_value})"
+    (true, false, false) => "in line with the planned shares (p = {p_value})"
+    (false, _, true) => "too uneven to put down to chance (p < {split_threshold})"
+    (false, _, false) => "too far from the plan to put down to chance (p < {split_threshold})"
   }
 }
 

@@ -94,27 +94,34 @@ pub fn history(experiment: Experiment) -> List<Block> {
   section
 }
 
-fn traffic_method(experiment: Experiment) -> Text {
-  if experiment.has_equal_shares() {
-    return "The sample gives an 80% chance of finding the smallest improvement in the plan. The "
-      + "pages should share the traffic equally"
+const interval_method: Text =
+  "Each alternative is compared with the current page, and beats it only if its whole interval is "
+    + "above zero. The intervals are Newcombe's score intervals, widened for the number of "
+    + "alternatives (Bonferroni) to give 95% confidence in all of them at once."
+
+fn sample_method(experiment: Experiment) -> Text {
+  goal = "finding the smallest improvement in the plan"
+  if experiment.has_only_equal_shares() {
+    "The sample gives an 80% chance of {goal}."
+  } else {
+    "The samples allow for the planned shares, and give roughly an 80% chance of {goal}."
+  }
+}
+
+fn split_method(experiment: Experiment) -> Text {
+  when_it_fails = "the split fails if a chi-square test gives p < {split_threshold}"
+  if experiment.has_only_equal_shares() {
+    return "The pages should share the traffic equally, and {when_it_fails}."
   }
 
   plan = experiment.plan()
-  "The samples allow for the planned shares, and give roughly an 80% chance of finding the "
-    + "smallest improvement in the plan. The current page should get "
-    + "{percent(plan.shares().current_percent())} of the traffic, and {each_alternative(plan)} "
-    + "should get {percent(plan.shares().alternative_percent())}. Counts are tested against the "
-    + "shares that were planned when they were entered"
+  "The current page should get {percent(plan.shares().current_percent())} of the traffic, and "
+    + "{each_alternative(plan)} should get {percent(plan.shares().alternative_percent())}. Counts "
+    + "are tested against the shares that were planned when they were entered, and {when_it_fails}."
 }
 
 fn method(experiment: Experiment) -> Text {
-  """
-    Each alternative is compared with the current page, and beats it only if its whole interval is
-    above zero. The intervals are Newcombe's score intervals, widened for the number of alternatives
-    (Bonferroni) to give 95% confidence in all of them at once. {traffic_method(experiment)}, and
-    the split fails if a chi-square test gives p < {split_threshold}.
-    """.replace("\n", " ")
+  "{interval_method} {sample_method(experiment)} {split_method(experiment)}"
 }
 
 pub fn whole(experiment: Experiment) -> List<Block> {
