@@ -16,25 +16,9 @@ import ./rules
 import ./storage
 import ./view
 
-// Whatever is pressed, each save keeps all that the experiment it replaces has recorded.
-claim before storage.save(_, seen, changed) {
-  if seen is some(was) { rules.is_kept(was, changed) }
-}
-
-// Nor does it credit an alternative with days that it missed, as an earlier version's save could.
-claim before storage.save(_, seen, changed) {
-  rules.credits_no_missed_day(changed)
-    or (seen is some(was) and not rules.credits_no_missed_day(was))
-}
-
-// Nor does it mix days that had different shares. A folder that already did so has to stop once its
-// shares change.
-claim before storage.save(_, seen, changed) {
-  rules.keeps_shares_apart(changed)
-    or (seen is some(was)
-      and not rules.keeps_shares_apart(was)
-      and was.plan().shares() == changed.plan().shares())
-}
+// Whatever is pressed, no save loses what was recorded, credits an alternative with days that it
+// missed, or mixes days that had different shares.
+claim before storage.save(_, seen, changed) { rules.is_fair_save(seen, changed) }
 
 // Counts are taken back only by answering the question.
 claim never uses Experiment.take_back except [App.take_back]

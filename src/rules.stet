@@ -174,6 +174,9 @@ pub spec fn is_kept(was: Experiment, now: Experiment) -> Bool {
 }
 
 // What main claims of every save. Each action that saves claims it too, which main's proof needs.
+//
+// A folder in which an earlier version already credited an alternative with missed days is let off
+// that rule. One that already mixed shares is let off only until its shares change.
 pub spec fn is_fair_save(seen: Experiment?, changed: Experiment) -> Bool {
   was = seen else return credits_no_missed_day(changed) and keeps_shares_apart(changed)
   is_kept(was, changed)

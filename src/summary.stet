@@ -18,16 +18,10 @@ pub fn results(experiment: Experiment) -> List<Block> {
   claim result == report
     or (result.get(1) is some(:paragraph(_, :caution)) and result.without(1) == report)
 
-  // No caution is left out.
+  // No caution is left out. The claims on `cautions.due` say which have to be among them.
   claim if not cautions.due(experiment).is_empty() {
     result.get(1) is some(:paragraph(words, :caution))
       and words == cautions.due(experiment).map(caution => caution.words()).join(" ")
-  }
-
-  // No verdict on late counts goes without its caution.
-  claim if cautions.days_late(experiment) is some(days) {
-    result.get(1) is some(:paragraph(words, :caution))
-      and words.ends_with(cautions.Caution.late_stop(days).words())
   }
 
   var section = results_report.section(experiment)

@@ -164,7 +164,6 @@ spec fn best_of(counts: Counts, pages: [Int]) -> Int {
 }
 
 fn compare_pages(counts: Counts) -> Verdict {
-  claim result is not :withheld(_)
   claim result.follows_from(counts)
 
   better = better_than_current(counts)
@@ -193,22 +192,15 @@ spec fn fulfills(counts: Counts, plan: Plan) -> Bool {
 }
 
 pub fn decide(experiment: Experiment) -> Verdict {
-  // There's no winner before the plan is fulfilled, however it was amended, or on an uneven split.
-  claim if result is not :withheld(_) {
-    experiment.latest_counts() is some(counts)
-      and fulfills(counts, experiment.original)
-      and fulfills(counts, experiment.plan())
-      and counts.passes_split()
+  // These three say what it returns: when there's a verdict, why there isn't, and which it is.
+  claim (result is not :withheld(_)) == rules.is_complete(experiment)
+  claim if result is :withheld(reasons) { reasons == obstacles(experiment) }
+  claim if rules.is_complete(experiment) {
+    experiment.latest_counts() is some(counts) and result.follows_from(counts)
   }
 
-  // A verdict never rests on traffic from before the original plan, or on fewer days than it asked.
-  claim if result is not :withheld(_) and experiment.latest_counts() is some(counts) {
-    rules.totals_start(experiment) is some(from)
-      and from >= experiment.original.start.day_number()
-      and counts.through.day_number() - from + 1 >= 7 * experiment.original.weeks()
-  }
-
-  // It's on counts entered under the plan's shares, whose totals start after the last other ones.
+  // This adds what `is_complete` doesn't mention, which is the shares. If the saves have kept those
+  // apart, a verdict is on counts under the plan's shares, that start after the last other ones.
   claim if result is not :withheld(_)
       and rules.keeps_shares_apart(experiment)
       and experiment.latest_counts() is some(judged) {
@@ -218,24 +210,34 @@ pub fn decide(experiment: Experiment) -> Verdict {
       and rules.last_end_before(experiment, from, counts => counts.planned_shares() != planned)
   }
 
-  // Nothing else holds up the verdict on a plan that wasn't amended.
+  // The other four would catch a slip that the code shared with `is_complete` or `follows_from`,
+  // since they're worded without either.
+  //
+  // `is_complete` asks enough of each plan: both are fulfilled, taken one at a time.
+  claim if result is not :withheld(_) {
+    experiment.latest_counts() is some(counts)
+      and fulfills(counts, experiment.original)
+      and fulfills(counts, experiment.plan())
+      and counts.passes_split()
+  }
+
+  // It asks enough of the totals: they have no traffic from before the original plan, and no fewer
+  // days than that asked for.
+  claim if result is not :withheld(_) and experiment.latest_counts() is some(counts) {
+    rules.totals_start(experiment) is some(from)
+      and from >= experiment.original.start.day_number()
+      and counts.through.day_number() - from + 1 >= 7 * experiment.original.weeks()
+  }
+
+  // It doesn't ask too much: nothing else holds up the verdict on a plan that wasn't amended.
   claim if experiment.amendments.is_empty() and experiment.latest_counts() is some(counts) {
     if fulfills(counts, experiment.original) and counts.passes_split() {
       result is not :withheld(_)
     }
   }
 
-  // An amended plan gets its verdict just when it has the larger sample and the longer duration.
-  claim (result is not :withheld(_)) == rules.is_complete(experiment)
-  claim if result is :withheld(reasons) { reasons == obstacles(experiment) }
-
-  // The winners are just the pages that the latest counts show to be best.
-  claim if rules.is_complete(experiment) {
-    experiment.latest_counts() is some(counts) and result.follows_from(counts)
-  }
-
-  // Nobody is told to switch to a page that did no better, or that the current page beat one that
-  // did as well.
+  // `follows_from` has the right direction, whatever the intervals say: nobody is told to switch to
+  // a page that did no better, or that the current page beat one that did as well.
   claim if experiment.latest_counts() is some(counts) {
     current = counts.tallies[0]
     match result {
