@@ -84,13 +84,18 @@ fn has_correction(experiment: Experiment) -> Bool {
 // latest day before it does.
 fn previous_totals(experiment: Experiment, last: Size) -> Size? {
   history = experiment.history
+  from = experiment.start_for_cautions(last)
   earlier = List.filled_by(last, index => index).filter(index => {
-    history[index].through < history[last].through
-      and experiment.start_for_cautions(index) == experiment.start_for_cautions(last)
+    history[index].stands
+      and history[index].through < history[last].through
+      and experiment.start_for_cautions(index) == from
   })
 
-  by_last_day = earlier.sorted_by(index => history[index].through)
-  try by_last_day.last_where(index => experiment.stands_unreplaced(index))
+  // The day comes first, since asking whether a set is replaced reads all the later ones.
+  day = try earlier.map(index => history[index].through).max()
+  try earlier.first_where(
+    index => history[index].through == day and experiment.stands_unreplaced(index)
+  )
 }
 
 // A page's installs rose by more than its visitors, between counts through these two days.

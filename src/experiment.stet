@@ -7,7 +7,6 @@ import ./counts { Counts }
 import ./plan { Plan }
 import ./rules
 import ./shares { Shares }
-import ./stats { Alternatives }
 
 pub data Amendment {
   made: Date,

@@ -1,5 +1,6 @@
 import ./samples { counts_through, day, plan_at, second_wins, take_back_last, usual_plan }
 import ./shares { Traffic }
+import ./stats { Alternatives }
 import ./verdict
 
 fn bolder_plan() -> Plan { Plan { ..usual_plan(), improvement: 20 } }
