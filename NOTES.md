@@ -51,7 +51,7 @@ None.
 - Alternatives that tie for the highest rate are joint winners.
 
 ### Cautions
-- They come in one paragraph, in this order: a late plan, amendments, corrections, and then the five below. A withheld verdict gets all but those for a small sample and a late stop.
+- They come in one paragraph, in this order: a late plan, amendments, corrections, and then the five below.
 - A set of counts is *replaced* if a set that was entered later, and stands, runs from and through the same days. The next three cautions leave out such sets.
 - **A mistyped total.** The last counts are compared with the set from the same first day that runs through the latest day before theirs. The caution names both days, and the first page whose installs rose, and by more than its visitors did. A page that only one of the sets has is left out. The counts are still saved.
 - **An earlier failed split.** The caution gives the latest day that such a set runs through. The check stays ticked, and says that earlier counts weren't in line with the planned shares.

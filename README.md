@@ -46,7 +46,7 @@ The line about the plan is a caution, and has the day on which you ran the examp
 - **A mistyped day.** Take those counts back. If you mean to add an alternative or change the shares, enter them again with the right day first.
 - **An old summary.** A save that changes the experiment renames `summary.txt` to `summary-superseded-1.txt`, or the lowest number that's free. Press `w` for a new one.
 
-Cautions go below the verdict, and never change it. The client is told when:
+Cautions go below the verdict, and never change it. The last two here are left out while it's withheld. The client is told when:
 - The plan was saved after its first day, or was amended.
 - Counts were corrected.
 - A page's installs rose by more than its visitors, so a total may be mistyped.
@@ -67,9 +67,9 @@ These are proved, within the limits in the next section:
 - Given the z scores, each sample is the formula's answer rounded up, and the weeks are the fewest in which every page reaches its sample. With equal shares, both are what the first version gave.
 - There's a verdict just when the last counts that you haven't taken back pass the split, and have the samples and the duration of both the original and the amended plan.
 - Given the intervals, the winners are just the pages that the method names, and a winner's exact rate is above the current page's.
-- No save credits an added alternative with a day that your last counts without it cover, or lets a verdict rest on a day that your last counts under other shares cover.
+- No save credits an added alternative with a day that your last counts without it cover, or lets a verdict rest on a day that your last counts under other shares cover. An old folder that already did so is left out.
 - The report gives that verdict, ticks just the checks that are met, and has each page's own counts and interval. It lists every amendment, and has a table for just the counts that you haven't taken back.
-- The report has the caution for an earlier failed split, a second look, a small page or a late stop whenever it's due. Finding which sets were replaced by later ones is only tested.
+- The report has the caution for an earlier failed split, a second look, a small page or a late stop whenever it's due. Finding which sets were replaced by later ones is only tested, and so are the days that they cover in the first version's folders.
 - A save keeps all the counts and amendments that your window last saw, and the original plan once it has counts. It changes the experiment only after setting any summary aside, and removes no file.
 
 These are only tested:
